@@ -1,0 +1,56 @@
+// The order of assembly, which decides who is cut to fit whom.
+import ./parts { End, Tube, host }
+
+pub type BadOrder = missing(Tube) | repeated(Tube) | not_in_frame(Tube) | before_host(Tube, Tube)
+
+BadOrder is Shown {
+  fn text(self) -> Text {
+    match self {
+      :missing(tube) => "the order leaves out {tube.name}"
+      :repeated(tube) => "the order has {tube.name} more than once"
+      :not_in_frame(tube) => "the order has {tube.name}, but the frame doesn't"
+      :before_host(tube, hub) =>
+        "{tube.name} ends on {hub.name}, so it has to come later in the order"
+    }
+  }
+}
+
+spec fn is_before(order: [Tube], first: Tube, second: Tube) -> Bool {
+  order.find(first) is some(i) and order.find(second) is some(j) and i < j
+}
+
+// Fails unless the order has each of the frame's tubes once, after the tubes that it ends on.
+pub fn check_order(order: [Tube], tubes: [Tube]) {
+  for tube in tubes {
+    if not order.has(tube) { fail BadOrder.missing(tube) }
+  }
+
+  for at, tube in order {
+    if not tubes.has(tube) { fail BadOrder.not_in_frame(tube) }
+    if order[..at].has(tube) { fail BadOrder.repeated(tube) }
+    for end in End.all {
+      if host(tube, end) is some(hub) and not order[..at].has(hub) {
+        fail BadOrder.before_host(tube, hub)
+      }
+    }
+  }
+}
+
+// Returns the tubes that this end is cut to fit.
+pub fn cut_to_fit(order: [Tube], tube: Tube, end: End) -> List<Tube> {
+  require order.has(tube)
+  claim every other: Tube {
+    result.has(other) == (tube.meets(end, other) and is_before(order, other, tube))
+  }
+
+  place = order.find(tube) else panic("the tube is in the order")
+  order[..place].filter(other => tube.meets(end, other))
+}
+
+// Of two tubes that end on the same host, just one gives way. If neither did they'd collide, and if
+// both did there'd be a hole between them.
+pub proof fn just_one_gives_way(order: [Tube], a: Tube, a_end: End, b: Tube, b_end: End) {
+  require a != b, order.has(a), order.has(b)
+  require host(a, a_end) is not none, host(a, a_end) == host(b, b_end)
+  claim cut_to_fit(order, a, a_end).has(b) != cut_to_fit(order, b, b_end).has(a)
+}

@@ -1,0 +1,39 @@
+// The tubes of a frame, and which of them ends on which.
+
+// Directions as the rider sees them. They name a tube's ends, and the marks along its sides.
+pub type Side = front | rear | top | bottom | left | right
+
+pub type End = start | finish
+
+// The shell is the bottom bracket's.
+pub table Tube | start: Side | finish: Side {
+  shell        | :right      | :left
+  head_tube    | :bottom     | :top
+  seat_tube    | :bottom     | :top
+  down_tube    | :rear       | :front
+  top_tube     | :rear       | :front
+}
+
+pub fn Tube.side_of(self, end: End) -> Side {
+  match end {
+    :start => @start
+    :finish => @finish
+  }
+}
+
+// The tube that this end butts up against. An end that has none is cut square.
+pub table host(tube: Tube, end: End) -> Tube? {
+  :seat_tube or :down_tube | :start  => :shell
+  :top_tube                | :start  => :seat_tube
+  :down_tube or :top_tube  | :finish => :head_tube
+  _                        | _       => none
+}
+
+pub fn Tube.ends_on(self, other: Tube) -> Bool {
+  host(self, :start) == other or host(self, :finish) == other
+}
+
+// Whether `other` belongs to the joint at this end: it's the host, or it ends on the same host.
+pub fn Tube.meets(self, end: End, other: Tube) -> Bool {
+  other != self and host(self, end) is some(hub) and (other == hub or other.ends_on(hub))
+}
