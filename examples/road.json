@@ -1,0 +1,29 @@
+{
+  "tolerance": 0.05,
+  "order": ["shell", "head_tube", "seat_tube", "down_tube", "top_tube"],
+  "stack": 560,
+  "reach": 385,
+  "shell": {
+    "width": 68,
+    "tubing": { "diameter": 40, "wall": 3 }
+  },
+  "head_tube": {
+    "length": 150,
+    "angle": 73,
+    "tubing": { "diameter": 36, "wall": 1.1 }
+  },
+  "seat_tube": {
+    "length": 540,
+    "angle": 73.5,
+    "tubing": { "diameter": 28.6, "wall": 0.6 }
+  },
+  "down_tube": {
+    "above_head_tube_bottom": 40,
+    "tubing": { "diameter": 31.8, "wall": 0.5 }
+  },
+  "top_tube": {
+    "below_head_tube_top": 25,
+    "below_seat_tube_top": 35,
+    "tubing": { "diameter": 28.6, "wall": 0.5 }
+  }
+}
