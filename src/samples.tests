@@ -13,3 +13,15 @@ pub fn road_json_with(piece: Str, replacement: Str) -> Text {
 
   road_json.replace(piece, replacement)
 }
+
+// A frame that's easy to work out by hand. Its seat tube and head tube are vertical, its top tube
+// is level and 400 long, and its down tube is the long side of a 3-4-5 triangle.
+pub fn square() -> Frame {
+  var sample = road()
+  sample.reach = 400
+  sample.stack = 410
+  sample.head_tube.angle = 90.0
+  sample.seat_tube.angle = 90.0
+  sample.seat_tube.length = 420
+  sample
+}
