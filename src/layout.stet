@@ -2,17 +2,19 @@
 import vectors { vec3 }
 import ./cylinder { Cylinder, Vector, leftward }
 import ./frame { Frame, Upright }
-import ./parts { Tube }
+import ./parts { End, Tube, host }
 
 pub type Layout { cylinders: Map<Tube, Cylinder> }
 
-pub type BadGeometry = no_length(Tube) | tubes_cross
+pub type BadGeometry = no_length(Tube) | tubes_cross | too_wide(Tube, Tube) | collision(Tube, Tube)
 
 BadGeometry is Shown {
   fn text(self) -> Text {
     match self {
       :no_length(tube) => "the dimensions leave {tube.name} no length"
       :tubes_cross => "top_tube meets head_tube below down_tube"
+      :too_wide(tube, hub) => "{tube.name} sticks out past the sides of {hub.name}"
+      :collision(tube, other) => "{tube.name} runs into {other.name} away from any joint of theirs"
     }
   }
 }
@@ -25,11 +27,39 @@ pub fn Layout.of(frame: Frame) -> Layout {
       Cylinder.between(start, finish, radius) else fail BadGeometry.no_length(tube)
   }
 
+  for tube in frame.tubes() {
+    for end in End.all {
+      layout.check_width(tube, end)
+      layout.check_clearance(tube, end)
+    }
+  }
+
   layout
 }
 
 pub fn Layout.cylinder(self, tube: Tube) -> Cylinder {
   @cylinders.get(tube) else panic("only the frame's own tubes are asked for")
+}
+
+// Each end has to lie within its host's sides, or part of its rim would have nothing to be brazed
+// to.
+fn Layout.check_width(self, tube: Tube, end: End) {
+  hub = host(tube, end) else return
+  own = @cylinder(tube).seen_from(end)
+  around = @cylinder(hub)
+  off_center = cylinder.length_of((own.start - around.start).cross(around.axis))
+
+  // The allowance is for the floats' rounding, so that tubes of equal width pass.
+  if off_center + own.radius > around.radius + 1e-9 { fail BadGeometry.too_wide(tube, hub) }
+}
+
+// Each half of a tube may touch only the tubes of the joint at that end, and those that end on it.
+fn Layout.check_clearance(self, tube: Tube, end: End) {
+  half = @cylinder(tube).seen_from(end).first_half()
+  for other, obstacle in @cylinders {
+    may_touch = other == tube or tube.meets(end, other) or other.ends_on(tube)
+    if not may_touch and half.collides_with(obstacle) { fail BadGeometry.collision(tube, other) }
+  }
 }
 
 const origin: Vector = vec3(0.0, 0.0, 0.0)

@@ -33,3 +33,21 @@ test "a tube whose two joints are in one place is refused" {
   frame.down_tube.above_head_tube_bottom = 8.579
   expect Layout.of(frame) fails :no_length(:down_tube)
 }
+
+test "a tube may be as wide as its host, but no wider" {
+  var frame = samples.road()
+  frame.down_tube.tubing.diameter = 36
+  expect Layout.of(frame) succeeds
+
+  frame.down_tube.tubing.diameter = 36.001
+  expect Layout.of(frame) fails :too_wide(:down_tube, :head_tube)
+}
+
+test "a dropped top tube is refused once it reaches the tubes at the shell" {
+  var frame = samples.square()
+  frame.top_tube.below_seat_tube_top = 320
+  expect Layout.of(frame) succeeds
+
+  frame.top_tube.below_seat_tube_top = 385
+  expect Layout.of(frame) fails :collision(:down_tube, :top_tube)
+}
