@@ -1,0 +1,47 @@
+import ./frame { Frame }
+import ./mm { Mm }
+import ./samples
+
+const quarters: List<Bearing> = [vec2(1.0, 0.0), vec2(0.0, 1.0), vec2(-1.0, 0.0), vec2(0.0, -1.0)]
+
+fn quarter_contacts(frame: Frame, tube: Tube, end: End, earlier: [Tube]) -> List<(Mm, Tube)> {
+  joint = Joint.new(Layout.of(frame), tube, end, F64(frame.tubing(tube).wall), earlier)
+  joint.contacts(quarters).map(contact => (mm.nearest(contact.setback), contact.against))
+}
+
+test "a square joint is cut back by the host's radius, and the inside of the wall sets its ears" {
+  // The ears are at sqrt(18² - 13.8²).
+  expect quarter_contacts(samples.square(), :top_tube, :finish, [:head_tube])
+    == [(18, :head_tube), (11.557, :head_tube), (18, :head_tube), (11.557, :head_tube)]
+}
+
+test "a slanted joint touches with the outside of the wall in its crotch, and the inside opposite" {
+  // The sine is 0.8 and the cosine 0.6, so the top is at (18 - 15.4 * 0.6) / 0.8, the bottom at
+  // (18 + 15.9 * 0.6) / 0.8 and the sides at sqrt(18² - 15.4²) / 0.8.
+  expect quarter_contacts(samples.square(), :down_tube, :finish, [:head_tube])
+    == [(10.95, :head_tube), (11.648, :head_tube), (34.425, :head_tube), (11.648, :head_tube)]
+}
+
+test "in a crowded joint, the tube that's touched first sets the cut" {
+  // The top is at (14.3 + 15.9 * 0.6) / 0.8, and the bottom at sqrt(20² - 15.4²).
+  expect quarter_contacts(samples.square(), :down_tube, :start, [:shell, :seat_tube])
+    == [(29.8, :seat_tube), (20, :shell), (12.761, :shell), (20, :shell)]
+}
+
+test "an earlier tube doesn't go on through the far side of its host" {
+  // If the seat tube did, it would be touched at (14.3 - 19.5 * 0.2) / 0.98, which is over 10.
+  var frame = samples.square()
+  frame.stack = 192
+  frame.head_tube.tubing.diameter = 44
+  frame.down_tube.tubing.diameter = 40
+  expect quarter_contacts(frame, :down_tube, :start, [:shell, :seat_tube])[2] == (4.444, :shell)
+}
+
+test "a tube has to land on its host all the way round" {
+  var frame = samples.square()
+  frame.top_tube.below_head_tube_top = 10
+  expect quarter_contacts(frame, :top_tube, :finish, [:head_tube]) fails Overhang {
+    tube: :top_tube,
+    hub: :head_tube,
+  }
+}
