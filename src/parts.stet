@@ -37,3 +37,12 @@ pub fn Tube.ends_on(self, other: Tube) -> Bool {
 pub fn Tube.meets(self, end: End, other: Tube) -> Bool {
   other != self and host(self, end) is some(hub) and (other == hub or other.ends_on(hub))
 }
+
+// The four alignment marks on a template, from its seam rightward. Both of a tube's templates have
+// their seams on the same side of it, so they go round in opposite directions.
+pub table marks(tube: Tube, end: End) -> [Side; 4] {
+  :seat_tube | :start  => [:rear, :left, :front, :right]
+  :seat_tube | :finish => [:rear, :right, :front, :left]
+  _          | :start  => [:top, :left, :bottom, :right]
+  _          | :finish => [:top, :right, :bottom, :left]
+}

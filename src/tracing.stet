@@ -1,0 +1,106 @@
+// Traces a joint all the way round, and turns it into a template.
+//
+// Where a second tube takes over a cut, the curve has a corner or a sheer step, which a few samples
+// could miss. So the whole curve is surveyed closely first, and the template is fitted to that. A
+// quarter of the tolerance goes on the survey's spacing, half on the fit, and the rest on rounding.
+import math { tau }
+import vectors { Vec2, vec2 }
+import ./frame { Tolerance }
+import ./joint { Bearing, Contact, Joint }
+import ./libm
+import ./mm { Mm }
+import ./parts { Side, Tube }
+import ./template { Coordinate, Point, Template }
+
+pub data Miter {
+  template: Template,
+  setback: F64,       // From the middle of the joint to the base line, where the cut is deepest.
+  depth: Coordinate,  // From the base line to the tube's tip.
+  touches: List<Tube>,
+}
+
+// A loose tolerance gives a rough template, but the tube's lengths are still measured this closely.
+const widest_spacing = 0.1
+
+// Samples this close round the tube are on the two sides of a sheer step.
+const step_width = 0.0001
+
+data Sample { bearing: Bearing, around: F64, contact: Contact, mark: Side? = none }
+
+pub fn trace(joint: Joint, marks: [Side; 4], tolerance: Tolerance) -> Miter {
+  samples = survey(joint, marks, min(F64(tolerance) / 4.0, widest_spacing))
+  deepest = samples.max_by(sample => sample.contact.setback) else panic("it has the four marks")
+  tip = samples.min_by(sample => sample.contact.setback) else panic("it has the four marks")
+  setback = deepest.contact.setback
+
+  points = samples.map(sample => Point {
+    around: mm.nearest(sample.around),
+    height: mm.nearest(setback - sample.contact.setback),
+    mark: sample.mark,
+  })
+
+  Miter {
+    template: Template.through(
+      points,
+      mm.nearest(tau * joint.radius()),
+      Mm(tolerance).div(2, :down),
+    ),
+    setback,
+    depth: mm.nearest(setback - tip.contact.setback),
+    touches: Tube.all.filter(tube => samples.any(sample => sample.contact.against == tube)),
+  }
+}
+
+// Starts from the four marks, and halves every gap that's longer than `spacing` on the paper.
+fn survey(joint: Joint, marks: [Side; 4], spacing: F64) -> List<Sample> {
+  var samples = probe(joint, [vec2(1.0, 0.0), vec2(0.0, 1.0), vec2(-1.0, 0.0), vec2(0.0, -1.0)])
+  for at, side in marks { samples[at].mark = side }
+
+  // The seam is here twice while there are gaps to fill, so that the last quarter has an end.
+  samples.push(Sample { ..samples[0], around: tau * joint.radius() })
+  var gaps: List<(Size, Size)> = [(0, 1), (1, 2), (2, 3), (3, 4)]
+  while not gaps.is_empty() {
+    middles = probe(joint, bisect(samples, gaps))
+    var halves = List<(Size, Size)>()
+    for at, (left, right) in gaps {
+      halves.extend([(left, samples.size), (samples.size, right)])
+      samples.push(middles[at])
+    }
+
+    gaps = too_long(samples, halves, spacing)
+  }
+
+  samples.remove(4)
+  samples.sort_by(sample => sample.around)
+  samples
+}
+
+fn probe(joint: Joint, bearings: [Bearing]) -> List<Sample> {
+  angles = libm.angles(bearings)
+  contacts = joint.contacts(bearings)
+  List.filled_by(bearings.size, at => Sample {
+    bearing: bearings[at],
+    around: angles[at].floor_mod(tau) * joint.radius(),
+    contact: contacts[at],
+  })
+}
+
+// Returns the bearing halfway across each gap.
+fn bisect(samples: [Sample], gaps: [(Size, Size)]) -> List<Bearing> {
+  sums = gaps.map(((left, right)) => samples[left].bearing + samples[right].bearing)
+  lengths = libm.lengths(sums)
+  List.filled_by(sums.size, at => sums[at] / lengths[at])
+}
+
+fn too_long(samples: [Sample], gaps: [(Size, Size)], spacing: F64) -> List<(Size, Size)> {
+  spans = gaps.map(((left, right)) => samples[right].on_paper() - samples[left].on_paper())
+  lengths = libm.lengths(spans)
+  var found = List<(Size, Size)>()
+  for at, gap in gaps {
+    if lengths[at] > spacing and spans[at].x > step_width { found.push(gap) }
+  }
+
+  found
+}
+
+fn Sample.on_paper(self) -> Vec2<F64> { vec2(@around, -@contact.setback) }
