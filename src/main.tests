@@ -1,0 +1,40 @@
+// These tests run the real main, and the real C code, on a simulated machine.
+import server/scenarios { CommandResult, run_command }
+import ./samples { road_json, road_json_with }
+
+fn with_tool(scene: fn()) {
+  scenarios.run(main, autostart: false, files: [("road.json", road_json)], scene)
+}
+
+fn refusal(exit_code: u8, message: Str) -> CommandResult {
+  CommandResult { exit_code, stderr: "miter: {message}\n" }
+}
+
+test "a frame is read from a file or from standard input" with scenarios {
+  with_tool(() => {
+    printed = run_command("road.json")
+    expect printed.exit_code == 0 and printed.stderr == ""
+    expect printed.stdout.count("TEMPLATE") == 5
+    expect run_command("", input: road_json) == printed
+  })
+}
+
+test "input that can't be read exits with 2" with scenarios {
+  with_tool(() => {
+    expect run_command("gravel.json") == refusal(2, `"gravel.json": no such file or folder`)
+    expect run_command("", input: "\{}") == refusal(2, `"tolerance": is needed`)
+  })
+}
+
+test "a frame that can't be made exits with 1, and gets no templates" with scenarios {
+  with_tool(() => {
+    expect run_command("", input: road_json_with(`["shell", `, `[`))
+      == refusal(1, "the order leaves out shell")
+    expect run_command("", input: road_json_with(`31.8`, `38`))
+      == refusal(1, "down_tube sticks out past the sides of head_tube")
+
+    // This is the last cut to be traced, so all the others had been by then.
+    expect run_command("", input: road_json_with(`head_tube_top": 25`, `head_tube_top": 5`))
+      == refusal(1, "top_tube runs off the end of head_tube")
+  })
+}

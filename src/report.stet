@@ -1,0 +1,61 @@
+// The plan as plain text: a cut list, and then each template's coordinates.
+import ./mm { Mm }
+import ./parts { End }
+import ./plan { Piece }
+import ./template { Template }
+
+pub fn text(pieces: [Piece]) -> Text {
+  var report = "CUT LIST, in millimeters\n"
+  for piece in pieces {
+    report.add("\n{piece.tube.name}, {short(piece.tubing.diameter)} diameter\n")
+    for (label, value) in instructions(piece) { report.add("  {label.pad_end(24)}{value}\n") }
+  }
+
+  for piece in pieces {
+    for end in End.all {
+      some(miter) = piece.miter(end) else continue
+      report.add("\nTEMPLATE for {end_name(piece, end)}\n{coordinates(miter.template)}")
+    }
+  }
+
+  report
+}
+
+pub fn end_name(piece: Piece, end: End) -> Text {
+  "{piece.tube.name}, {piece.tube.side_of(end).name} end"
+}
+
+// What the builder needs to make one tube, apart from its templates, as labels and values.
+pub fn instructions(piece: Piece) -> List<(Text, Text)> {
+  var rows: List<(Text, Text)> = [("length, tip to tip", "{piece.tip_to_tip()}")]
+  if piece.is_mitered() {
+    rows.push(("between base lines", "{piece.between_base_lines}"))
+    for side in parts.marks(piece.tube, :start) {
+      rows.push(("between cuts, {side.name}", "{piece.between_cuts(side)}"))
+    }
+  }
+
+  for end in End.all {
+    rows.push(("{piece.tube.side_of(end).name} end", cut(piece, end)))
+  }
+
+  rows
+}
+
+fn cut(piece: Piece, end: End) -> Text {
+  some(miter) = piece.miter(end) else return "square"
+  "mitered to {miter.touches.map(tube => tube.name).join(" and ")}"
+}
+
+fn coordinates(template: Template) -> Text {
+  var rows = "    around    height  mark\n"
+  for point in template.points {
+    rows.add("{point.around.text().pad_start(10)}{point.height.text().pad_start(10)}")
+    if point.mark is some(side) { rows.add("  {side.name}") }
+    rows.add("\n")
+  }
+
+  rows
+}
+
+fn short(length: Mm) -> Text { length.text().without_trailing_zeros() }

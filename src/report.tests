@@ -1,0 +1,37 @@
+import ./samples
+
+// The setbacks at the marks are worked out by hand in joint.tests.
+test "a tube's lengths and coordinates are printed as they were worked out" {
+  var frame = samples.square()
+  frame.tolerance = 20
+  expect text(plan.pieces(frame)[3..4]) == """
+    CUT LIST, in millimeters
+
+    down_tube, 31.8 diameter
+      length, tip to tip      477.920
+      between base lines      435.775
+      between cuts, top       459.250
+      between cuts, left      468.352
+      between cuts, bottom    452.814
+      between cuts, right     468.352
+      rear end                mitered to shell and seat_tube
+      front end               mitered to head_tube
+
+    TEMPLATE for down_tube, rear end
+        around    height  mark
+         0.000     0.000  top
+        24.976     9.800  left
+        49.951    17.039  bottom
+        74.927     9.800  right
+        99.903     0.000  top
+
+    TEMPLATE for down_tube, front end
+        around    height  mark
+         0.000    23.475  top
+        24.976    22.777  right
+        49.951     0.000  bottom
+        74.927    22.777  left
+        99.903    23.475  top
+
+    """
+}
