@@ -38,3 +38,12 @@ test "a frame that can't be made exits with 1, and gets no templates" with scena
       == refusal(1, "top_tube runs off the end of head_tube")
   })
 }
+
+test "a tube that its stock can't give is refused" with scenarios {
+  with_tool(() => {
+    expect run_command("", input: road_json_with(`"length": 120`, `"length": 45`))
+      == refusal(1, "the cut would leave 39.847 of seat_tube's bottom butt, and min_butt is 40.000")
+    expect run_command("", input: road_json_with(`635`, `500`))
+      == refusal(1, "seat_tube needs stock that's at least 525.153 long")
+  })
+}

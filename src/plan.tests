@@ -1,3 +1,4 @@
+import ./frame { Butt, Stock }
 import ./samples
 
 test "the square frame's lengths are the ones worked out by hand" {
@@ -18,11 +19,37 @@ test "the square frame's lengths are the ones worked out by hand" {
 test "swapping two tubes in the order moves the notch from one to the other" {
   var frame = samples.square()
   usual = pieces(frame)
-  expect usual[2].tube == :seat_tube and usual[2].start?.touches == [:shell]
-  expect usual[3].tube == :down_tube and usual[3].start?.touches == [:shell, :seat_tube]
+  expect usual[2].tube == :seat_tube and usual[2].start?.touches == [Tube.shell]
+  expect usual[3].tube == :down_tube and usual[3].start?.touches == [Tube.shell, :seat_tube]
 
   frame.order.swap(2, 3)
   swapped = pieces(frame)
-  expect swapped[2].tube == :down_tube and swapped[2].start?.touches == [:shell]
-  expect swapped[3].tube == :seat_tube and swapped[3].start?.touches == [:shell, :down_tube]
+  expect swapped[2].tube == :down_tube and swapped[2].start?.touches == [Tube.shell]
+  expect swapped[3].tube == :seat_tube and swapped[3].start?.touches == [Tube.shell, :down_tube]
+}
+
+fn square_with_butted_top_tube() -> Frame {
+  var frame = samples.square()
+  butts: List<Butt> = [Butt { at: :front, length: 50, wall: 1.3 }]
+  frame.top_tube.tubing.stock = Stock { length: 400, butts }
+  frame
+}
+
+test "a butted end is traced for its thicker wall, and its butt is measured from the deepest point" {
+  top = pieces(square_with_butted_top_tube())[4]
+
+  // 14.3 - sqrt(14.3² - 13.8²) as before, but 18 - sqrt(18² - 13²).
+  expect top.depth(:start) == 10.552 and top.depth(:finish) == 5.55
+  expect top.trim
+    == Trim { off_start: 16.198, off_finish: 0, start_butt_left: none, finish_butt_left: 44.45 }
+}
+
+test "a deeper cut at a crowded joint can leave too little of a butt" {
+  var frame = square_with_butted_top_tube()
+  frame.top_tube.below_head_tube_top = 100
+  expect pieces(frame) fails UnfitStock {
+    tube: :top_tube,
+    reason: :too_little_butt(:finish, _),
+    ..,
+  }
 }

@@ -1,6 +1,6 @@
 // The plan as plain text: a cut list, and then each template's coordinates.
 import ./mm { Mm }
-import ./parts { End }
+import ./parts { End, Side }
 import ./plan { Piece }
 import ./template { Template }
 
@@ -39,6 +39,17 @@ pub fn instructions(piece: Piece) -> List<(Text, Text)> {
     rows.push(("{piece.tube.side_of(end).name} end", cut(piece, end)))
   }
 
+  if piece.trim is some(trim) {
+    rows.append(trimming(piece.tube.start, trim.off_start, trim.start_butt_left))
+    rows.append(trimming(piece.tube.finish, trim.off_finish, trim.finish_butt_left))
+  }
+
+  rows
+}
+
+fn trimming(end: Side, sawn_off: Mm, butt_left: Mm?) -> List<(Text, Text)> {
+  var rows: List<(Text, Text)> = [("saw off stock, {end.name}", "{sawn_off}")]
+  if butt_left is some(left) { rows.push(("butt remaining, {end.name}", "{left}")) }
   rows
 }
 

@@ -35,3 +35,13 @@ test "a tube's lengths and coordinates are printed as they were worked out" {
 
     """
 }
+
+test "a butted tube's instructions say where to saw the stock" {
+  // Its miter is 20 - sqrt(20² - 13.4²) deep, and it's 540 - 20 between its base lines.
+  rows = instructions(plan.pieces(samples.road())[2])
+  expect rows.last_items(3) == [
+    ("saw off stock, bottom", "0.000"),
+    ("butt remaining, bottom", "114.847"),
+    ("saw off stock, top", "109.847"),
+  ]
+}

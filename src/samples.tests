@@ -15,7 +15,7 @@ pub fn road_json_with(piece: Str, replacement: Str) -> Text {
 }
 
 // A frame that's easy to work out by hand. Its seat tube and head tube are vertical, its top tube
-// is level and 400 long, and its down tube is the long side of a 3-4-5 triangle.
+// is level and 400 long, and its down tube is the long side of a 3-4-5 triangle. No tube is butted.
 pub fn square() -> Frame {
   var sample = road()
   sample.reach = 400
@@ -23,5 +23,8 @@ pub fn square() -> Frame {
   sample.head_tube.angle = 90.0
   sample.seat_tube.angle = 90.0
   sample.seat_tube.length = 420
+  sample.seat_tube.tubing.stock = none
+  sample.down_tube.tubing.stock = none
+  sample.top_tube.tubing.stock = none
   sample
 }
