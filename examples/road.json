@@ -1,7 +1,10 @@
 {
   "tolerance": 0.05,
   "min_butt": 40,
-  "order": ["shell", "head_tube", "seat_tube", "down_tube", "top_tube"],
+  "order": [
+    "shell", "head_tube", "seat_tube", "down_tube", "top_tube",
+    "left_chainstay", "right_chainstay", "left_seatstay", "right_seatstay"
+  ],
   "stack": 560,
   "reach": 385,
   "shell": {
@@ -54,6 +57,22 @@
           { "at": "front", "length": 90, "wall": 0.8 }
         ]
       }
+    }
+  },
+  "rear": {
+    "axle_distance": 415,
+    "drop": 70,
+    "spacing": 136,
+    "chainstays": {
+      "offset": 20,
+      "dropout": 30,
+      "tubing": { "diameter": 22.2, "wall": 0.8 }
+    },
+    "seatstays": {
+      "below_seat_tube_top": 45,
+      "offset": 6,
+      "dropout": 30,
+      "tubing": { "diameter": 16, "wall": 0.7 }
     }
   }
 }

@@ -40,6 +40,27 @@ pub data Upright { length: Length, angle: Degrees, tubing: Tubing }
 pub data DownTube { above_head_tube_bottom: Distance, tubing: Tubing }
 pub data TopTube { below_head_tube_top: Distance, below_seat_tube_top: Distance, tubing: Tubing }
 
+// A stay's center line runs from `offset` beside the frame's middle toward the axle, and stops
+// short of it by the length of its dropout.
+pub data Chainstays { offset: Distance, dropout: Distance, tubing: Tubing }
+
+pub data Seatstays {
+  below_seat_tube_top: Distance,
+  offset: Distance,
+  dropout: Distance,
+  tubing: Tubing,
+}
+
+pub type Drop = Mm where -10_000 <= it <= 10_000
+
+pub data Rear {
+  axle_distance: Length,
+  drop: Drop,
+  spacing: Length,
+  chainstays: Chainstays,
+  seatstays: Seatstays,
+} where -axle_distance < drop < axle_distance, "the drop must be less than the axle's distance"
+
 pub data Frame {
   tolerance: Tolerance,
   min_butt: Distance = 40,
@@ -51,6 +72,7 @@ pub data Frame {
   seat_tube: Upright,
   down_tube: DownTube,
   top_tube: TopTube,
+  rear: Rear? = none,  // Without it, only the main triangle is made.
 }
 
 Frame is Json
@@ -75,7 +97,13 @@ pub fn read(source: [u8]) -> Frame {
   frame
 }
 
-pub fn Frame.tubes(self) -> List<Tube> { [:shell, :head_tube, :seat_tube, :down_tube, :top_tube] }
+pub fn Frame.tubes(self) -> List<Tube> {
+  if @rear is none {
+    [:shell, :head_tube, :seat_tube, :down_tube, :top_tube]
+  } else {
+    copy Tube.all[..]
+  }
+}
 
 pub fn Frame.tubing(self, tube: Tube) -> Tubing {
   match tube {
@@ -84,5 +112,7 @@ pub fn Frame.tubing(self, tube: Tube) -> Tubing {
     :seat_tube => @seat_tube.tubing
     :down_tube => @down_tube.tubing
     :top_tube => @top_tube.tubing
+    :left_chainstay | :right_chainstay => @rear?.chainstays.tubing else panic("the frame has stays")
+    :left_seatstay | :right_seatstay => @rear?.seatstays.tubing else panic("the frame has stays")
   }
 }

@@ -1,7 +1,8 @@
 // Solves the frame's geometry: where each tube's center line starts and finishes.
 import vectors { vec3 }
 import ./cylinder { Cylinder, Vector, leftward }
-import ./frame { Frame, Upright }
+import ./frame { Frame, Rear, Upright }
+import ./libm
 import ./parts { End, Tube, host }
 
 pub type Layout { cylinders: Map<Tube, Cylinder> }
@@ -21,11 +22,8 @@ BadGeometry is Shown {
 
 pub fn Layout.of(frame: Frame) -> Layout {
   var layout = Layout { cylinders: Map() }
-  for (tube, start, finish) in main_triangle(frame) {
-    radius = F64(frame.tubing(tube).diameter) / 2.0
-    layout.cylinders[tube] =
-      Cylinder.between(start, finish, radius) else fail BadGeometry.no_length(tube)
-  }
+  layout.place_main_triangle(frame)
+  if frame.rear is some(rear) { layout.place_stays(frame, rear) }
 
   for tube in frame.tubes() {
     for end in End.all {
@@ -78,7 +76,7 @@ fn below_seat_tube_top(frame: Frame, distance: F64) -> Vector {
   upward(frame.seat_tube) * (F64(frame.seat_tube.length) - distance)
 }
 
-fn main_triangle(frame: Frame) -> List<(Tube, Vector, Vector)> {
+fn Layout.place_main_triangle(edit self, frame: Frame) {
   down_tube_drop = frame.head_tube.length - frame.down_tube.above_head_tube_bottom
   if frame.top_tube.below_head_tube_top > down_tube_drop { fail BadGeometry.tubes_cross }
 
@@ -86,11 +84,40 @@ fn main_triangle(frame: Frame) -> List<(Tube, Vector, Vector)> {
   head_bottom = below_head_tube_top(frame, F64(frame.head_tube.length))
   top_tube_rear = below_seat_tube_top(frame, F64(frame.top_tube.below_seat_tube_top))
   top_tube_front = below_head_tube_top(frame, F64(frame.top_tube.below_head_tube_top))
-  [
-    (:shell, -shell_face, shell_face),
-    (:head_tube, head_bottom, below_head_tube_top(frame, 0.0)),
-    (:seat_tube, origin, below_seat_tube_top(frame, 0.0)),
-    (:down_tube, origin, below_head_tube_top(frame, F64(down_tube_drop))),
-    (:top_tube, top_tube_rear, top_tube_front),
-  ]
+  @place(frame, :shell, -shell_face, shell_face)
+  @place(frame, :head_tube, head_bottom, below_head_tube_top(frame, 0.0))
+  @place(frame, :seat_tube, origin, below_seat_tube_top(frame, 0.0))
+  @place(frame, :down_tube, origin, below_head_tube_top(frame, F64(down_tube_drop)))
+  @place(frame, :top_tube, top_tube_rear, top_tube_front)
+}
+
+fn Layout.place_stays(edit self, frame: Frame, rear: Rear) {
+  behind = libm.sqrt(F64(rear.axle_distance).powi(2) - F64(rear.drop).powi(2))
+  axle = vec3(-behind, 0.0, F64(rear.drop))
+  cluster = below_seat_tube_top(frame, F64(rear.seatstays.below_seat_tube_top))
+  for (outward, chainstay, seatstay) in [
+    (leftward, Tube.left_chainstay, Tube.left_seatstay),
+    (-leftward, Tube.right_chainstay, Tube.right_seatstay),
+  ] {
+    axle_end = axle + outward * (F64(rear.spacing) / 2.0)
+    at_shell = origin + outward * F64(rear.chainstays.offset)
+    at_seat_tube = cluster + outward * F64(rear.seatstays.offset)
+    @place(frame, chainstay, axle_end, at_shell, F64(rear.chainstays.dropout))
+    @place(frame, seatstay, axle_end, at_seat_tube, F64(rear.seatstays.dropout))
+  }
+}
+
+// The tube begins `gap` along the line from `start`.
+fn Layout.place(
+  edit self,
+  frame: Frame,
+  tube: Tube,
+  start: Vector,
+  finish: Vector,
+  gap: F64 = 0.0,
+) {
+  radius = F64(frame.tubing(tube).diameter) / 2.0
+  line = Cylinder.between(start, finish, radius) else fail BadGeometry.no_length(tube)
+  if gap >= line.length { fail BadGeometry.no_length(tube) }
+  @cylinders[tube] = Cylinder { ..line, start: line.at(gap), length: line.length - gap }
 }

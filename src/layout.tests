@@ -12,8 +12,10 @@ test "the square frame has the lengths worked out by hand" {
 
 test "the road frame's tubes lean back" {
   // The head tube's joints are at (392.309, 536.092) and (417.161, 454.806), and the top tube's
-  // other end is at (-143.428, 484.204).
-  expect center_lengths(samples.road()) == [68, 150, 540, 617.148, 538.244]
+  // other end is at (-143.428, 484.204). The axle is at (-409.054, 70), and the seatstays meet the
+  // seat tube at (-140.588, 474.616).
+  expect center_lengths(samples.road())
+    == [68, 150, 540, 617.148, 538.244, 387.767, 387.767, 459.522, 459.522]
 }
 
 test "the top tube may meet the head tube where the down tube does, but no lower" {
@@ -50,4 +52,28 @@ test "a dropped top tube is refused once it reaches the tubes at the shell" {
 
   frame.top_tube.below_seat_tube_top = 385
   expect Layout.of(frame) fails :collision(:down_tube, :top_tube)
+}
+
+fn road_with_rear(change: fn(edit Rear)) -> Frame {
+  var frame = samples.road()
+  if edit frame.rear is some(rear) { change(edit rear) }
+  frame
+}
+
+test "a seatstay's offset counts toward its width" {
+  expect Layout.of(road_with_rear(rear => rear.seatstays.offset = 6.3)) succeeds
+  expect Layout.of(road_with_rear(rear => rear.seatstays.offset = 6.301)) fails :too_wide(
+    :left_seatstay, :seat_tube,
+  )
+}
+
+test "a dropout has to keep its two stays apart, and leave them some length" {
+  expect Layout.of(road_with_rear(rear => {
+    rear.seatstays.dropout = 10
+    rear.chainstays.dropout = 10
+  })) fails :collision(:left_chainstay, :left_seatstay)
+
+  expect Layout.of(road_with_rear(rear => rear.chainstays.dropout = 418)) fails :no_length(
+    :left_chainstay
+  )
 }

@@ -14,7 +14,7 @@ test "a frame is read from a file or from standard input" with scenarios {
   with_tool(() => {
     printed = run_command("road.json")
     expect printed.exit_code == 0 and printed.stderr == ""
-    expect printed.stdout.count("TEMPLATE") == 5
+    expect printed.stdout.count("TEMPLATE") == 9
     expect run_command("", input: road_json) == printed
   })
 }
@@ -28,7 +28,7 @@ test "input that can't be read exits with 2" with scenarios {
 
 test "a frame that can't be made exits with 1, and gets no templates" with scenarios {
   with_tool(() => {
-    expect run_command("", input: road_json_with(`["shell", `, `[`))
+    expect run_command("", input: road_json_with(`"shell", `, ""))
       == refusal(1, "the order leaves out shell")
     expect run_command("", input: road_json_with(`31.8`, `38`))
       == refusal(1, "down_tube sticks out past the sides of head_tube")

@@ -6,12 +6,16 @@ pub type Side = front | rear | top | bottom | left | right
 pub type End = start | finish
 
 // The shell is the bottom bracket's.
-pub table Tube | start: Side | finish: Side {
-  shell        | :right      | :left
-  head_tube    | :bottom     | :top
-  seat_tube    | :bottom     | :top
-  down_tube    | :rear       | :front
-  top_tube     | :rear       | :front
+pub table Tube    | start: Side | finish: Side {
+  shell           | :right      | :left
+  head_tube       | :bottom     | :top
+  seat_tube       | :bottom     | :top
+  down_tube       | :rear       | :front
+  top_tube        | :rear       | :front
+  left_chainstay  | :rear       | :front
+  right_chainstay | :rear       | :front
+  left_seatstay   | :bottom     | :top
+  right_seatstay  | :bottom     | :top
 }
 
 pub fn Tube.side_of(self, end: End) -> Side {
@@ -23,10 +27,12 @@ pub fn Tube.side_of(self, end: End) -> Side {
 
 // The tube that this end butts up against. An end that has none is cut square.
 pub table host(tube: Tube, end: End) -> Tube? {
-  :seat_tube or :down_tube | :start  => :shell
-  :top_tube                | :start  => :seat_tube
-  :down_tube or :top_tube  | :finish => :head_tube
-  _                        | _       => none
+  :seat_tube or :down_tube            | :start  => :shell
+  :top_tube                           | :start  => :seat_tube
+  :down_tube or :top_tube             | :finish => :head_tube
+  :left_chainstay or :right_chainstay | :finish => :shell
+  :left_seatstay or :right_seatstay   | :finish => :seat_tube
+  _                                   | _       => none
 }
 
 pub fn Tube.ends_on(self, other: Tube) -> Bool {
@@ -41,8 +47,8 @@ pub fn Tube.meets(self, end: End, other: Tube) -> Bool {
 // The four alignment marks on a template, from its seam rightward. Both of a tube's templates have
 // their seams on the same side of it, so they go round in opposite directions.
 pub table marks(tube: Tube, end: End) -> [Side; 4] {
-  :seat_tube | :start  => [:rear, :left, :front, :right]
-  :seat_tube | :finish => [:rear, :right, :front, :left]
-  _          | :start  => [:top, :left, :bottom, :right]
-  _          | :finish => [:top, :right, :bottom, :left]
+  :seat_tube or :left_seatstay or :right_seatstay | :start => [:rear, :left, :front, :right]
+  :seat_tube or :left_seatstay or :right_seatstay | :finish => [:rear, :right, :front, :left]
+  _ | :start  => [:top, :left, :bottom, :right]
+  _ | :finish => [:top, :right, :bottom, :left]
 }

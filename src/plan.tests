@@ -53,3 +53,19 @@ test "a deeper cut at a crowded joint can leave too little of a butt" {
     ..,
   }
 }
+
+test "the two chainstays are mirror images" {
+  road = pieces(samples.road())
+  (left, right) = (road[5], road[6])
+  expect left.between_cuts(:top) == right.between_cuts(:top)
+  expect left.between_cuts(:left) == right.between_cuts(:right)
+  expect left.between_cuts(:left) != left.between_cuts(:right)
+}
+
+test "where the seatstays overlap, the second is cut to fit the first" {
+  var frame = samples.road()
+  if edit frame.rear is some(rear) { rear.seatstays.offset = 3 }
+  road = pieces(frame)
+  expect road[7].finish?.touches == [Tube.seat_tube]
+  expect road[8].finish?.touches == [Tube.seat_tube, :left_seatstay]
+}

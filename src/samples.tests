@@ -15,9 +15,12 @@ pub fn road_json_with(piece: Str, replacement: Str) -> Text {
 }
 
 // A frame that's easy to work out by hand. Its seat tube and head tube are vertical, its top tube
-// is level and 400 long, and its down tube is the long side of a 3-4-5 triangle. No tube is butted.
+// is level and 400 long, and its down tube is the long side of a 3-4-5 triangle. It has no stays
+// and no butts.
 pub fn square() -> Frame {
   var sample = road()
+  sample.rear = none
+  sample.order.truncate(5)
   sample.reach = 400
   sample.stack = 410
   sample.head_tube.angle = 90.0
