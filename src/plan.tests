@@ -1,4 +1,5 @@
-import ./frame { Butt, Stock }
+import ./frame { Butt, Stock, Tolerance }
+import ./model
 import ./samples
 
 test "the square frame's lengths are the ones worked out by hand" {
@@ -68,4 +69,75 @@ test "where the seatstays overlap, the second is cut to fit the first" {
   road = pieces(frame)
   expect road[7].finish?.touches == [Tube.seat_tube]
   expect road[8].finish?.touches == [Tube.seat_tube, :left_seatstay]
+}
+
+test "the road frame fits the model, at a loose tolerance and a tight one" {
+  var frame = samples.road()
+  frame.tolerance = each(Tolerance(1), 0.02)
+  model.expect_frame_fits(frame, pieces(frame))
+}
+
+// Steps up from the smallest frame. The ranges make the joints crowded as often as not.
+type Notch = Int where 0 <= it <= 10
+
+data Design {
+  stack: Notch,
+  head_angle: Notch,
+  seat_angle: Notch,
+  top_tube_front: Notch,
+  top_tube_rear: Notch,
+  diameters: [Notch; 5],
+  walls: Notch,
+  chainstay_offset: Notch,
+  seatstay_offset: Notch,
+  seatstay_height: Notch,
+  ranks: [Notch; 7],
+}
+
+fn notch(low: Mm, high: Mm, at: Notch) -> Mm { low + (high - low).div(10, :down) * at }
+
+fn Design.tubing(self, low: Mm, high: Mm, which: Size) -> Tubing {
+  Tubing { diameter: notch(low, high, @diameters[which]), wall: notch(0.4, 3, @walls) }
+}
+
+fn Design.frame(self) -> Frame {
+  var frame = samples.road()
+  frame.tolerance = 0.2
+
+  // The hosts are long enough that no design overhangs them, so that every one gets compared.
+  frame.shell.width = 73
+  frame.head_tube.length = 200
+  frame.down_tube.above_head_tube_bottom = 90
+
+  frame.stack = notch(480, 680, @stack)
+  frame.head_tube.angle = F64(notch(62, 80, @head_angle))
+  frame.head_tube.tubing.diameter = 40
+  frame.seat_tube.angle = F64(notch(66, 80, @seat_angle))
+  frame.top_tube.below_head_tube_top = notch(110, 40, @top_tube_front)
+  frame.top_tube.below_seat_tube_top = notch(40, 200, @top_tube_rear)
+  frame.seat_tube.tubing = @tubing(20, 40, 0)
+  frame.down_tube.tubing = @tubing(40, 20, 1)
+  frame.top_tube.tubing = @tubing(12, frame.seat_tube.tubing.diameter, 2)
+  if edit frame.rear is some(rear) {
+    rear.chainstays.tubing = @tubing(14, 26, 3)
+    rear.chainstays.offset = notch(0, 19, @chainstay_offset)
+    rear.seatstays.tubing = @tubing(10, 19, 4)
+    room = (frame.seat_tube.tubing.diameter - rear.seatstays.tubing.diameter).div(2, :down)
+    rear.seatstays.offset = notch(0, room, @seatstay_offset)
+    rear.seatstays.below_seat_tube_top = notch(30, 130, @seatstay_height)
+  }
+
+  // Any order will do, if the tubes that end on the seat tube come after it.
+  frame.order[2..].sort_by(tube => {
+    rank = @ranks[Int(tube) - 2]
+    if tube.ends_on(:seat_tube) { @ranks[0] + rank } else { rank }
+  })
+
+  frame
+}
+
+test "frames of many shapes, put together in any order, fit the model" (design: Design) {
+  set_time_limit(300s)
+  frame = design.frame()
+  model.expect_frame_fits(frame, pieces(frame))
 }
