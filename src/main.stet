@@ -1,4 +1,4 @@
-// miter [FRAME]
+// miter [--html] [FRAME]
 //
 // Reads a bicycle frame's dimensions, and prints its tubes' lengths and cutting templates.
 import cli
@@ -7,10 +7,12 @@ import system
 import ./frame
 import ./plan
 import ./report
+import ./sheet
 
 // Prints the lengths and cutting templates for a bicycle frame's tubes.
 data Options {
   file: cli.File?,  // the frame, in JSON. Without it, standard input is read
+  html: Bool,       // write a page to print, with the templates at full size
 }
 
 Options is cli.Cli { file as "FRAME" }
@@ -31,7 +33,8 @@ fn main() -> u8 {
 
   design = frame.read(source) catch e { return complain(bad_input, "{e}") }
   pieces = plan.pieces(design) catch e { return complain(cannot_be_made, "{e}") }
-  io.write_stdout(report.text(pieces)) catch e {
+  output = if options.html { sheet.page(pieces).into_text() } else { report.text(pieces) }
+  io.write_stdout(output) catch e {
     return complain(output_lost, "the output is incomplete: {e}")
   }
 

@@ -19,6 +19,13 @@ test "a frame is read from a file or from standard input" with scenarios {
   })
 }
 
+test "--html draws every template" with scenarios {
+  with_tool(() => {
+    printed = run_command("--html road.json")
+    expect printed.exit_code == 0 and printed.stdout.count("<svg") == 9
+  })
+}
+
 test "input that can't be read exits with 2" with scenarios {
   with_tool(() => {
     expect run_command("gravel.json") == refusal(2, `"gravel.json": no such file or folder`)

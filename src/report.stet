@@ -7,7 +7,7 @@ import ./template { Template }
 pub fn text(pieces: [Piece]) -> Text {
   var report = "CUT LIST, in millimeters\n"
   for piece in pieces {
-    report.add("\n{piece.tube.name}, {short(piece.tubing.diameter)} diameter\n")
+    report.add("\n{heading(piece)}\n")
     for (label, value) in instructions(piece) { report.add("  {label.pad_end(24)}{value}\n") }
   }
 
@@ -19,6 +19,10 @@ pub fn text(pieces: [Piece]) -> Text {
   }
 
   report
+}
+
+pub fn heading(piece: Piece) -> Text {
+  "{piece.tube.name}, {piece.tubing.diameter.text().without_trailing_zeros()} diameter"
 }
 
 pub fn end_name(piece: Piece, end: End) -> Text {
@@ -68,5 +72,3 @@ fn coordinates(template: Template) -> Text {
 
   rows
 }
-
-fn short(length: Mm) -> Text { length.text().without_trailing_zeros() }
