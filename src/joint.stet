@@ -6,7 +6,7 @@ import vectors { Vec2, vec2 }
 import ./cylinder { Cylinder, Vector, leftward }
 import ./layout { Layout }
 import ./libm { Libm }
-import ./parts { End, Tube, host }
+import ./parts { End, Side, Tube, host, opposite }
 
 // A direction out from the tube's center line, of length 1. The seam is at (1, 0). With the end
 // pointing up, the angle grows toward the right of someone who's looking at the tube.
@@ -34,8 +34,11 @@ pub type Joint {
 pub fn Joint.new(layout: Layout, tube: Tube, end: End, wall: F64, earlier: [Tube]) -> Joint {
   require host(tube, end) is some(first) and earlier.has(first)
 
-  // The seam runs along the same side of the tube at both ends.
-  seam = layout.cylinder(tube).axis.cross(leftward)
+  // The seam is square to the tube and faces neither left nor right, which leaves two choices.
+  var seam = layout.cylinder(tube).axis.cross(leftward)
+  faces_away = if tube.seam == :top { seam.z < 0.0 } else { seam.x > 0.0 }
+  if faces_away { seam = -seam }
+
   Joint {
     tube,
     hub: host(tube, end) else panic("that's required"),
@@ -48,9 +51,18 @@ pub fn Joint.new(layout: Layout, tube: Tube, end: End, wall: F64, earlier: [Tube
 
 pub fn Joint.radius(self) -> F64 { @body.radius }
 
+// The direction of the bearing (0, 1).
+fn Joint.quarter_turn(self) -> Vector { @seam.cross(@body.axis) }
+
+// The sides that the four alignment marks are on, from the seam rightward.
+pub fn Joint.marks(self) -> [Side; 4] {
+  second: Side = if @quarter_turn().y > 0.0 { :left } else { :right }
+  [@tube.seam, second, opposite(@tube.seam), opposite(second)]
+}
+
 // Returns the first thing that the wall touches at each bearing, as the tube slides into the joint.
 pub fn Joint.contacts(self, bearings: [Bearing]) -> List<Contact> {
-  quarter_turn = @seam.cross(@body.axis)
+  quarter_turn = @quarter_turn()
   outwards = bearings.map(bearing => @seam * bearing.x + quarter_turn * bearing.y)
 
   var contacts = List.filled(bearings.size, Contact { setback: -F64.infinity(), against: @hub })

@@ -84,10 +84,11 @@ data Half {
 fn half(frame: Frame, tube: Tube, end: End) -> Half {
   body = rod(frame, tube)
   along = body.direction()
+  square_to_it = vec3(-along.z, 0.0, along.x) / along.x.hypot(along.z)
   Half {
     middle: (body.from + body.to) / 2.0,
     heading: if end == :start { -along } else { along },
-    seam: vec3(-along.z, 0.0, along.x) / along.x.hypot(along.z),
+    seam: if square_to_it.dot(facing(tube.seam)) < 0.0 { -square_to_it } else { square_to_it },
     body,
     wall: F64(frame.tubing(tube).wall_at(tube.side_of(end))),
     earlier: frame.order[..frame.order.find(tube) else 0].map(other => rod(frame, other)),
@@ -163,7 +164,13 @@ fn expect_end_fits(frame: Frame, piece: Piece, end: End) -> F64 {
   expect outline.count(point => point.mark is not none) == 5
   for point in outline {
     some(side) = point.mark else continue
-    expect model.outward(F64(point.around)).dot(facing(side)) > 0.3
+    outward = model.outward(F64(point.around))
+    if side is :left | :right {
+      expect outward.dot(facing(side)) > 0.3
+    } else {
+      // The top of a tube that's nearly vertical only just faces up.
+      expect outward.y.abs() < 0.001 and outward.dot(facing(side)) > -0.001
+    }
   }
 
   base

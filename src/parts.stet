@@ -3,19 +3,29 @@
 // Directions as the rider sees them. They name a tube's ends, and the marks along its sides.
 pub type Side = front | rear | top | bottom | left | right
 
+pub table opposite(side: Side) -> Side {
+  :front  => :rear
+  :rear   => :front
+  :top    => :bottom
+  :bottom => :top
+  :left   => :right
+  :right  => :left
+}
+
 pub type End = start | finish
 
-// The shell is the bottom bracket's.
-pub table Tube    | start: Side | finish: Side {
-  shell           | :right      | :left
-  head_tube       | :bottom     | :top
-  seat_tube       | :bottom     | :top
-  down_tube       | :rear       | :front
-  top_tube        | :rear       | :front
-  left_chainstay  | :rear       | :front
-  right_chainstay | :rear       | :front
-  left_seatstay   | :bottom     | :top
-  right_seatstay  | :bottom     | :top
+// The shell is the bottom bracket's. Both of a tube's templates have their seams on its `seam`
+// side.
+pub table Tube    | start: Side | finish: Side | seam: Side {
+  shell           | :right      | :left        | :top
+  head_tube       | :bottom     | :top         | :rear
+  seat_tube       | :bottom     | :top         | :rear
+  down_tube       | :rear       | :front       | :top
+  top_tube        | :rear       | :front       | :top
+  left_chainstay  | :rear       | :front       | :top
+  right_chainstay | :rear       | :front       | :top
+  left_seatstay   | :bottom     | :top         | :rear
+  right_seatstay  | :bottom     | :top         | :rear
 }
 
 pub fn Tube.side_of(self, end: End) -> Side {
@@ -42,13 +52,4 @@ pub fn Tube.ends_on(self, other: Tube) -> Bool {
 // Whether `other` belongs to the joint at this end: it's the host, or it ends on the same host.
 pub fn Tube.meets(self, end: End, other: Tube) -> Bool {
   other != self and host(self, end) is some(hub) and (other == hub or other.ends_on(hub))
-}
-
-// The four alignment marks on a template, from its seam rightward. Both of a tube's templates have
-// their seams on the same side of it, so they go round in opposite directions.
-pub table marks(tube: Tube, end: End) -> [Side; 4] {
-  :seat_tube or :left_seatstay or :right_seatstay | :start => [:rear, :left, :front, :right]
-  :seat_tube or :left_seatstay or :right_seatstay | :finish => [:rear, :right, :front, :left]
-  _ | :start  => [:top, :left, :bottom, :right]
-  _ | :finish => [:top, :right, :bottom, :left]
 }

@@ -72,7 +72,7 @@ fn miter(frame: Frame, layout: Layout, tube: Tube, end: End) -> Miter? {
   earlier = assembly.cut_to_fit(frame.order, tube, end)
   wall = frame.tubing(tube).wall_at(tube.side_of(end))
   joint = Joint.new(layout, tube, end, F64(wall), earlier)
-  tracing.trace(joint, parts.marks(tube, end), frame.tolerance)
+  tracing.trace(joint, frame.tolerance)
 }
 
 fn cut_from_stock(take piece: Piece, min_butt: Distance) -> Piece {

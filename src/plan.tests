@@ -141,3 +141,86 @@ test "frames of many shapes, put together in any order, fit the model" (design: 
   frame = design.frame()
   model.expect_frame_fits(frame, pieces(frame))
 }
+
+// With no stock, a tube can be any length.
+fn rough_road() -> Frame {
+  var frame = samples.road()
+  frame.tolerance = 0.4
+  frame.seat_tube.tubing.stock = none
+  frame.down_tube.tubing.stock = none
+  frame.top_tube.tubing.stock = none
+  frame
+}
+
+// One dimension that's been mistyped, by up to a factor of ten or down to nothing. Generated
+// numbers are often near 0, so that stands for a frame that can still be made.
+type Percent = Int where -100 <= it <= 900
+
+type Slip =
+  | stack(Percent)
+  | reach(Percent)
+  | head_angle(Percent)
+  | seat_angle(Percent)
+  | head_length(Percent)
+  | seat_length(Percent)
+  | top_tube_rear(Percent)
+  | drop(Percent)
+  | spacing(Percent)
+  | seatstay_height(Percent)
+
+fn scaled(length: Mm, percent: Percent) -> Mm {
+  max((length * (100 + percent)).div(100, :down), 0.001)
+}
+
+fn any_angle(percent: Percent) -> F64 { F64((percent + 405).floor_mod(1001) + 1) * 180.0 / 1002.0 }
+
+fn Slip.apply(self, edit frame: Frame) {
+  var rear = frame.rear else panic("the road frame has stays")
+  match self {
+    :stack(percent) => frame.stack = scaled(560, percent)
+    :reach(percent) => frame.reach = scaled(385, percent)
+    :head_angle(percent) => frame.head_tube.angle = any_angle(percent)
+    :seat_angle(percent) => frame.seat_tube.angle = any_angle(percent)
+    :head_length(percent) => frame.head_tube.length = scaled(150, percent)
+    :seat_length(percent) => frame.seat_tube.length = scaled(540, percent)
+    :top_tube_rear(percent) => frame.top_tube.below_seat_tube_top = scaled(60, percent)
+    :drop(percent) => rear.drop = Mm((percent + 470).floor_mod(801) - 400)
+    :spacing(percent) => rear.spacing = scaled(136, percent)
+    :seatstay_height(percent) => rear.seatstays.below_seat_tube_top = scaled(60, percent)
+  }
+
+  frame.rear = rear
+}
+
+test "a frame with mistyped dimensions is refused, or else still fits the model" (
+  slips: [Slip; 2],
+) {
+  set_time_limit(300s)
+  var frame = rough_road()
+  for slip in slips { slip.apply(edit frame) }
+
+  made = pieces(frame) catch _ { return }
+  model.expect_frame_fits(frame, made)
+}
+
+test "the marks are named for the way they face, however far a tube leans" {
+  var frame = samples.square()
+  frame.tolerance = 0.4
+  frame.stack = 1000
+  frame.reach = 200
+  frame.head_tube.angle = 170.0
+  frame.head_tube.length = 200
+
+  // The seat tube lies flat, or else leans so far forward that the top tube runs backward.
+  frame.seat_tube.angle = each(0.18, 135.0)
+  frame.seat_tube.length = 600
+  frame.top_tube.below_head_tube_top = 50
+  model.expect_frame_fits(frame, pieces(frame))
+}
+
+test "the base line is at the very bottom of a narrow notch" {
+  var frame = rough_road()
+  frame.seat_tube.length = 1512
+  frame.seat_tube.angle = 9.0 * 180.0 / 1002.0
+  model.expect_frame_fits(frame, pieces(frame))
+}

@@ -1,6 +1,6 @@
 // The plan as plain text: a cut list, and then each template's coordinates.
 import ./mm { Mm }
-import ./parts { End, Side }
+import ./parts { End, Side, opposite }
 import ./plan { Piece }
 import ./template { Template }
 
@@ -34,7 +34,7 @@ pub fn instructions(piece: Piece) -> List<(Text, Text)> {
   var rows: List<(Text, Text)> = [("length, tip to tip", "{piece.tip_to_tip()}")]
   if piece.is_mitered() {
     rows.push(("between base lines", "{piece.between_base_lines}"))
-    for side in parts.marks(piece.tube, :start) {
+    for side in [piece.tube.seam, :left, opposite(piece.tube.seam), :right] {
       rows.push(("between cuts, {side.name}", "{piece.between_cuts(side)}"))
     }
   }

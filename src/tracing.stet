@@ -22,16 +22,18 @@ pub data Miter {
 // A loose tolerance gives a rough template, but the tube's lengths are still measured this closely.
 const widest_spacing = 0.1
 
+// The butt is measured from the base line, which a narrow notch could dip below between samples.
+const base_spacing = 0.01
+
 // Samples this close round the tube are on the two sides of a sheer step.
 const step_width = 0.0001
 
 data Sample { bearing: Bearing, around: F64, contact: Contact, mark: Side? = none }
 
-pub fn trace(joint: Joint, marks: [Side; 4], tolerance: Tolerance) -> Miter {
-  samples = survey(joint, marks, min(F64(tolerance) / 4.0, widest_spacing))
-  deepest = samples.max_by(sample => sample.contact.setback) else panic("it has the four marks")
+pub fn trace(joint: Joint, tolerance: Tolerance) -> Miter {
+  samples = survey(joint, min(F64(tolerance) / 4.0, widest_spacing))
   tip = samples.min_by(sample => sample.contact.setback) else panic("it has the four marks")
-  setback = deepest.contact.setback
+  setback = deepest_setback(samples)
 
   points = samples.map(sample => Point {
     around: mm.nearest(sample.around),
@@ -52,9 +54,9 @@ pub fn trace(joint: Joint, marks: [Side; 4], tolerance: Tolerance) -> Miter {
 }
 
 // Starts from the four marks, and halves every gap that's longer than `spacing` on the paper.
-fn survey(joint: Joint, marks: [Side; 4], spacing: F64) -> List<Sample> {
+fn survey(joint: Joint, spacing: F64) -> List<Sample> {
   var samples = probe(joint, [vec2(1.0, 0.0), vec2(0.0, 1.0), vec2(-1.0, 0.0), vec2(0.0, -1.0)])
-  for at, side in marks { samples[at].mark = side }
+  for at, side in joint.marks() { samples[at].mark = side }
 
   // The seam is here twice while there are gaps to fill, so that the last quarter has an end.
   samples.push(Sample { ..samples[0], around: tau * joint.radius() })
@@ -95,12 +97,20 @@ fn bisect(samples: [Sample], gaps: [(Size, Size)]) -> List<Bearing> {
 fn too_long(samples: [Sample], gaps: [(Size, Size)], spacing: F64) -> List<(Size, Size)> {
   spans = gaps.map(((left, right)) => samples[right].on_paper() - samples[left].on_paper())
   lengths = libm.lengths(spans)
+  deepest = deepest_setback(samples)
   var found = List<(Size, Size)>()
-  for at, gap in gaps {
-    if lengths[at] > spacing and spans[at].x > step_width { found.push(gap) }
+  for at, (left, right) in gaps {
+    is_near_base = samples[left].contact.setback > deepest - widest_spacing
+    limit = if is_near_base { min(spacing, base_spacing) } else { spacing }
+    if lengths[at] > limit and spans[at].x > step_width { found.push((left, right)) }
   }
 
   found
+}
+
+fn deepest_setback(samples: [Sample]) -> F64 {
+  deepest = samples.max_by(sample => sample.contact.setback) else panic("it has the four marks")
+  deepest.contact.setback
 }
 
 fn Sample.on_paper(self) -> Vec2<F64> { vec2(@around, -@contact.setback) }

@@ -5,7 +5,7 @@ import ./samples
 
 fn miter(frame: Frame, tube: Tube, end: End, earlier: [Tube]) -> Miter {
   joint = Joint.new(Layout.of(frame), tube, end, F64(frame.tubing(tube).wall), earlier)
-  trace(joint, parts.marks(tube, end), frame.tolerance)
+  trace(joint, frame.tolerance)
 }
 
 test "a square joint has its marks at the quarters, and its base line where the cut is deepest" {
