@@ -21,6 +21,18 @@ spec fn is_before(order: [Tube], first: Tube, second: Tube) -> Bool {
 
 // Fails unless the order has each of the frame's tubes once, after the tubes that it ends on.
 pub fn check_order(order: [Tube], tubes: [Tube]) {
+  claim if succeeds {
+    every tube: Tube { order.has(tube) == tubes.has(tube) }
+  }
+
+  claim if succeeds {
+    every tube in order {
+      every end: End {
+        if host(tube, end) is some(hub) { is_before(order, hub, tube) }
+      }
+    }
+  }
+
   for tube in tubes {
     if not order.has(tube) { fail BadOrder.missing(tube) }
   }

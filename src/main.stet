@@ -26,6 +26,9 @@ fn complain(exit_code: u8, message: Str) -> u8 {
 }
 
 fn main() -> u8 {
+  // Nothing is printed to cut by until every tube has been worked out.
+  claim before io.write_stdout(_) { plan.pieces returned _ }
+
   options = cli.read<Options>("miter") catch e { return cli.report(e) }
   source = io.reader_or_stdin(options.file?.path()).read_all() catch e {
     return complain(bad_input, "{e}")

@@ -45,6 +45,7 @@ spec fn keeps_butt(piece: Piece, end: End, min_butt: Distance) -> Bool {
 
 // Returns the tubes in the order of assembly.
 pub fn pieces(frame: Frame) -> List<Piece> {
+  claim if succeeds { result.map(piece => piece.tube) == frame.order }
   claim if succeeds {
     every piece in result {
       piece.tubing == frame.tubing(piece.tube)
@@ -59,6 +60,8 @@ pub fn pieces(frame: Frame) -> List<Piece> {
 }
 
 fn mitered(frame: Frame, layout: Layout, tube: Tube) -> Piece {
+  claim if succeeds { result.tube == tube and result.tubing == frame.tubing(tube) }
+
   start = miter(frame, layout, tube, :start)
   finish = miter(frame, layout, tube, :finish)
   setbacks = (start?.setback else 0.0) + (finish?.setback else 0.0)
@@ -76,6 +79,14 @@ fn miter(frame: Frame, layout: Layout, tube: Tube, end: End) -> Miter? {
 }
 
 fn cut_from_stock(take piece: Piece, min_butt: Distance) -> Piece {
+  claim if succeeds {
+    result.tube == (old piece).tube and result.tubing == (old piece).tubing
+  }
+
+  claim if succeeds {
+    keeps_butt(result, :start, min_butt) and keeps_butt(result, :finish, min_butt)
+  }
+
   some(bought) = piece.tubing.stock else return piece
   blank = Blank {
     length: bought.length,
