@@ -1,0 +1,54 @@
+#!/bin/sh
+# Runs the built program, $PROGRAM, with the real C library, on the largest tubes at the tightest
+# tolerance. Every tube is as wide as its host, and each pair of stays overlaps.
+set -eu
+
+tubing='"tubing": { "diameter": 500, "wall": 10 }'
+cat > frame.json <<END
+{
+  "tolerance": 0.005,
+  "order": [
+    "shell", "head_tube", "seat_tube", "down_tube", "top_tube",
+    "left_chainstay", "right_chainstay", "left_seatstay", "right_seatstay"
+  ],
+  "stack": 7000,
+  "reach": 4800,
+  "shell": { "width": 1200, $tubing },
+  "head_tube": { "length": 1900, "angle": 73, $tubing },
+  "seat_tube": { "length": 6750, "angle": 73.5, $tubing },
+  "down_tube": { "above_head_tube_bottom": 700, $tubing },
+  "top_tube": { "below_head_tube_top": 320, "below_seat_tube_top": 440, $tubing },
+  "rear": {
+    "axle_distance": 5200,
+    "drop": 875,
+    "spacing": 3000,
+    "chainstays": { "offset": 100, "dropout": 900, $tubing },
+    "seatstays": { "below_seat_tube_top": 900, "offset": 0, "dropout": 900, $tubing }
+  }
+}
+END
+
+"$PROGRAM" frame.json > plan
+
+# The seat tube stands on the shell, whose radius is 250.
+grep -q 'between base lines      6500.000' plan
+
+# As printed, each of the nine templates goes once round, and ends on its starting height.
+awk '
+  /^TEMPLATE/ { templates++; around = -1 }
+  /^ +[0-9]/ {
+    if (around == -1) first_height = $2
+    if ($1 < around) is_backward = 1
+    around = $1
+    if ($1 == "1570.796" && $2 == first_height && NF == 3) closed++
+  }
+  END { exit !(templates == 9 && closed == 9 && !is_backward) }
+' plan
+
+# A plan that couldn't be written out isn't a success.
+if [ -w /dev/full ]; then
+  code=0
+  sed 's/0.005/1/' frame.json | "$PROGRAM" > /dev/full 2> complaint || code=$?
+  test "$code" = 3
+  grep -q 'the output is incomplete' complaint
+fi
