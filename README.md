@@ -33,7 +33,7 @@ Wrap it printed side out, with the curve toward the end of the tube, and file st
 - For a tube with `stock`, it says how much to saw off each end to reach the tips.
 
 ## What's proved
-- Each end is cut for exactly those tubes of its joint that come earlier in the order. Of two tubes that end on the same one, just one gives way. Working out the shape of that cut is only tested.
+- The tubes that an end has to fit are exactly those of its joint that come earlier in the order. Of two tubes that end on the same one, just one gives way. Working out the shape of that cut is only tested.
 - Every template goes once round, never turns back, and closes exactly on its starting height.
 - An outline keeps every alignment mark, and passes within a given distance of every point that was surveyed on the cut. That this distance and the survey add up to your tolerance is only tested.
 - A plan has every tube in the order, and every butt in it has at least `min_butt` left. A tube's stock is refused only if no position along it would do. Both take the cuts' depths as traced, which is only tested.

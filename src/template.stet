@@ -149,5 +149,6 @@ proof fn distance_to_foot(x: Int, y: Int, dx: Int, dy: Int, limit: Int) {
     miss_x * miss_x + miss_y * miss_y <= limit * whole * whole
   }
 
+  // The miss is (-dy, dx) times the area.
   prove miss_x * miss_x + miss_y * miss_y == area * area * whole
 }
