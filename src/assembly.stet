@@ -15,23 +15,34 @@ BadOrder is Shown {
   }
 }
 
-spec fn is_before(order: [Tube], first: Tube, second: Tube) -> Bool {
+pub spec fn is_before(order: [Tube], first: Tube, second: Tube) -> Bool {
   order.find(first) is some(i) and order.find(second) is some(j) and i < j
 }
 
-// Fails unless the order has each of the frame's tubes once, after the tubes that it ends on.
-pub fn check_order(order: [Tube], tubes: [Tube]) {
-  claim if succeeds {
-    every tube: Tube { order.has(tube) == tubes.has(tube) }
-  }
-
-  claim if succeeds {
-    every tube in order {
+// Whether the order has each of the frame's tubes once, after the tubes that it ends on.
+pub spec fn is_good_order(order: [Tube], tubes: [Tube]) -> Bool {
+  (every tube: Tube { order.has(tube) == tubes.has(tube) })
+    and (every at in 0..order.size { not order[..at].has(order[at]) })
+    and (every tube in order {
       every end: End {
         if host(tube, end) is some(hub) { is_before(order, hub, tube) }
       }
-    }
+    })
+}
+
+pub spec fn BadOrder.is_true_of(self, order: [Tube], tubes: [Tube]) -> Bool {
+  match self {
+    :missing(tube) => tubes.has(tube) and not order.has(tube)
+    :repeated(tube) => any at in 0..order.size { order[at] == tube and order[..at].has(tube) }
+    :not_in_frame(tube) => order.has(tube) and not tubes.has(tube)
+    :before_host(tube, hub) =>
+      order.has(tube) and tube.ends_on(hub) and not is_before(order, hub, tube)
   }
+}
+
+pub fn check_order(order: [Tube], tubes: [Tube]) {
+  claim succeeds == is_good_order(order, tubes)
+  claim if fails BadOrder(reason) { reason.is_true_of(order, tubes) }
 
   for tube in tubes {
     if not order.has(tube) { fail BadOrder.missing(tube) }

@@ -1,5 +1,5 @@
 // Works out every tube of a frame. If any one can't be made, there's no plan at all.
-import ./assembly
+import ./assembly { BadOrder }
 import ./frame { Frame, Tubing }
 import ./joint { Joint }
 import ./layout { Layout }
@@ -46,6 +46,8 @@ spec fn keeps_butt(piece: Piece, end: End, min_butt: Distance) -> Bool {
 // Returns the tubes in the order of assembly.
 pub fn pieces(frame: Frame) -> List<Piece> {
   claim if succeeds { result.map(piece => piece.tube) == frame.order }
+  claim (fails BadOrder(_)) == not assembly.is_good_order(frame.order, frame.tubes())
+  claim if fails BadOrder(reason) { reason.is_true_of(frame.order, frame.tubes()) }
   claim if succeeds {
     every piece in result {
       piece.tubing == frame.tubing(piece.tube)
