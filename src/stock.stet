@@ -36,12 +36,46 @@ pub spec fn is_sound(blank: Blank, shape: Shape, min_butt: Span, off_start: Mm) 
     })
 }
 
+// How much of this end's butt is left beyond its cut, with the tube in that position.
+pub spec fn butt_left(blank: Blank, shape: Shape, off_start: Span, end: End) -> Mm? {
+  whole_from = off_start + shape.start_depth
+  match end {
+    :start => blank.start_butt.map(butt => butt - whole_from)
+    :finish =>
+      blank.finish_butt.map(butt => whole_from + shape.whole_middle - (blank.length - butt))
+  }
+}
+
+// It's 0 for stock that has no butts.
+pub spec fn shorter_butt(blank: Blank, shape: Shape, off_start: Span) -> Mm {
+  start = butt_left(blank, shape, off_start, :start)
+  finish = butt_left(blank, shape, off_start, :finish)
+  min(start else finish else 0, finish else start else 0)
+}
+
 // Places the tube so that its shorter butt is as long as it can be.
 pub fn trim(blank: Blank, shape: Shape, min_butt: Span) -> Trim {
   require min_butt >= 0
   claim if succeeds { is_sound(blank, shape, min_butt, result.off_start) }
   claim if fails {
     every off_start: Span { not is_sound(blank, shape, min_butt, off_start) }
+  }
+
+  claim if succeeds {
+    result.start_butt_left == butt_left(blank, shape, result.off_start, :start)
+      and result.finish_butt_left == butt_left(blank, shape, result.off_start, :finish)
+  }
+
+  claim if succeeds {
+    every other: Span {
+      if is_sound(blank, shape, min_butt, other) {
+        shorter_butt(blank, shape, other) <= shorter_butt(blank, shape, result.off_start)
+      }
+    }
+  }
+
+  claim if succeeds and blank.start_butt is none and blank.finish_butt is none {
+    result.off_start == 0
   }
 
   claim if succeeds {
