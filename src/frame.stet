@@ -26,6 +26,12 @@ pub data Tubing { diameter: Diameter, wall: Length, stock: Stock? = none }
     "a butt's wall must be thicker than the tube's, and less than half the diameter"
 
 pub fn Tubing.butt_at(self, end: Side) -> Butt? {
+  claim if @stock is some(bought) {
+    every butt in bought.butts { (result == butt) == (butt.at == end) }
+  }
+
+  claim if result is some(butt) { @stock is some(bought) and bought.butts.has(butt) }
+
   some(stock) = @stock else return none
   stock.butts.first_where(butt => butt.at == end)
 }

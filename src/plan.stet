@@ -5,7 +5,7 @@ import ./joint { Joint }
 import ./layout { Layout }
 import ./mm { Distance, Mm }
 import ./parts { End, Side, Tube, host }
-import ./stock { Blank, Shape, Trim, Unfit }
+import ./stock { Blank, Shape, Span, Trim, Unfit }
 import ./tracing { Miter }
 
 // A finished tube. An end with no miter is cut square, and is its own base line.
@@ -34,13 +34,58 @@ UnfitStock is Shown {
   }
 }
 
-// Whether this much is left of a butt at the given end, after what's sawn off and what's filed
-// away.
-spec fn keeps_butt(piece: Piece, end: End, min_butt: Distance) -> Bool {
-  some(butt) = piece.tubing.butt_at(piece.tube.side_of(end)) else return true
-  some(trim) = piece.trim else return false
-  sawn_off = if end == :start { trim.off_start } else { trim.off_finish }
-  sawn_off >= 0 and butt.length - sawn_off - piece.depth(end) >= min_butt
+// What's left of the butt at this end, after what's sawn off and what's filed away.
+spec fn butt_left(piece: Piece, end: End, sawn_off: Mm) -> Mm? {
+  some(butt) = piece.tubing.butt_at(piece.tube.side_of(end)) else return none
+  butt.length - sawn_off - piece.depth(end)
+}
+
+// What's sawn off the finish of the stock, if this much is sawn off its start.
+spec fn off_finish(piece: Piece, off_start: Mm) -> Mm {
+  (piece.tubing.stock?.length else 0)
+    - off_start
+    - piece.depth(:start)
+    - piece.between_base_lines
+    - piece.depth(:finish)
+}
+
+// Whether the tube lies within its stock, with enough of each butt, and no butt in the far cut.
+spec fn is_safe(piece: Piece, min_butt: Distance, off_start: Mm) -> Bool {
+  every end: End {
+    sawn_off = if end == :start { off_start } else { off_finish(piece, off_start) }
+    sawn_off >= 0
+      and (if butt_left(piece, end, sawn_off) is some(left) {
+        min_butt <= left <= piece.between_base_lines
+      })
+  }
+}
+
+// It's 0 for stock that has no butts.
+spec fn shorter_butt(piece: Piece, off_start: Mm) -> Mm {
+  start = butt_left(piece, :start, off_start)
+  finish = butt_left(piece, :finish, off_finish(piece, off_start))
+  min(start else finish else 0, finish else start else 0)
+}
+
+// Whether the trim is safe, its figures are true, and no safe one has a longer shorter butt.
+spec fn is_well_trimmed(piece: Piece, min_butt: Distance) -> Bool {
+  opaque
+  some(trim) = piece.trim else return piece.tubing.stock is none
+  piece.tubing.stock is not none
+    and is_safe(piece, min_butt, trim.off_start)
+    and trim.off_finish == off_finish(piece, trim.off_start)
+    and trim.start_butt_left == butt_left(piece, :start, trim.off_start)
+    and trim.finish_butt_left == butt_left(piece, :finish, trim.off_finish)
+    and (every other: Span {
+      if is_safe(piece, min_butt, other) {
+        shorter_butt(piece, other) <= shorter_butt(piece, trim.off_start)
+      }
+    })
+}
+
+spec fn has_no_safe_trim(piece: Piece, min_butt: Distance) -> Bool {
+  piece.tubing.stock is not none
+    and (every off_start: Span { not is_safe(piece, min_butt, off_start) })
 }
 
 // Returns the tubes in the order of assembly.
@@ -50,10 +95,16 @@ pub fn pieces(frame: Frame) -> List<Piece> {
   claim if fails BadOrder(reason) { reason.is_true_of(frame.order, frame.tubes()) }
   claim if succeeds {
     every piece in result {
-      piece.tubing == frame.tubing(piece.tube)
-        and keeps_butt(piece, :start, frame.min_butt)
-        and keeps_butt(piece, :finish, frame.min_butt)
+      piece.tubing == frame.tubing(piece.tube) and is_well_trimmed(piece, frame.min_butt)
     }
+  }
+
+  // The refusal names the tube that was traced last, and there's no safe way to cut that one.
+  claim if fails UnfitStock(unfit) {
+    last mitered returned piece
+      and piece.tube == unfit.tube
+      and piece.tubing == frame.tubing(unfit.tube)
+      and has_no_safe_trim(piece, frame.min_butt)
   }
 
   assembly.check_order(frame.order, frame.tubes())
@@ -62,7 +113,9 @@ pub fn pieces(frame: Frame) -> List<Piece> {
 }
 
 fn mitered(frame: Frame, layout: Layout, tube: Tube) -> Piece {
-  claim if succeeds { result.tube == tube and result.tubing == frame.tubing(tube) }
+  claim if succeeds {
+    result.tube == tube and result.tubing == frame.tubing(tube) and result.trim is none
+  }
 
   start = miter(frame, layout, tube, :start)
   finish = miter(frame, layout, tube, :finish)
@@ -81,12 +134,14 @@ fn miter(frame: Frame, layout: Layout, tube: Tube, end: End) -> Miter? {
 }
 
 fn cut_from_stock(take piece: Piece, min_butt: Distance) -> Piece {
+  proved require piece.trim is none
   claim if succeeds {
     result.tube == (old piece).tube and result.tubing == (old piece).tubing
   }
 
-  claim if succeeds {
-    keeps_butt(result, :start, min_butt) and keeps_butt(result, :finish, min_butt)
+  claim if succeeds { is_well_trimmed(result, min_butt) }
+  claim if fails UnfitStock(unfit) {
+    unfit.tube == (old piece).tube and has_no_safe_trim(old piece, min_butt)
   }
 
   some(bought) = piece.tubing.stock else return piece
