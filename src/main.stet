@@ -28,6 +28,23 @@ fn complain(exit_code: u8, message: Str) -> u8 {
 fn main() -> u8 {
   // Nothing is printed to cut by until every tube has been worked out.
   claim before io.write_stdout(_) { plan.pieces returned _ }
+  claim never uses Stdout except [io.write_stdout, cli.read, cli.report]  // Those print --help.
+
+  // What's printed is the whole of that plan, for the frame that was read.
+  claim before plan.pieces(planned) {
+    last frame.read returned entered and identical(planned, entered)
+  }
+
+  claim before io.write_stdout(printed) {
+    last plan.pieces returned made
+      and (printed == report.text(made).bytes or printed == sheet.page(made).into_text().bytes)
+  }
+
+  // A script can trust the exit code.
+  claim if plan.pieces failed _ { result == cannot_be_made }
+  claim if result == 0 {
+    after plan.pieces(_) returned _ { io.write_stdout returned _ }
+  }
 
   options = cli.read<Options>("miter") catch e { return cli.report(e) }
   source = io.reader_or_stdin(options.file?.path()).read_all() catch e {

@@ -29,8 +29,18 @@ pub fn end_name(piece: Piece, end: End) -> Text {
   "{piece.tube.name}, {piece.tube.side_of(end).name} end"
 }
 
+spec fn states_trim(rows: [(Text, Text)], end: Side, sawn_off: Mm, butt_left: Mm?) -> Bool {
+  rows.has(("saw off stock, {end.name}", "{sawn_off}"))
+    and (if butt_left is some(left) { rows.has(("butt remaining, {end.name}", "{left}")) })
+}
+
 // What the builder needs to make one tube, apart from its templates, as labels and values.
 pub fn instructions(piece: Piece) -> List<(Text, Text)> {
+  claim if piece.trim is some(trim) {
+    states_trim(result, piece.tube.start, trim.off_start, trim.start_butt_left)
+      and states_trim(result, piece.tube.finish, trim.off_finish, trim.finish_butt_left)
+  }
+
   var rows: List<(Text, Text)> = [("length, tip to tip", "{piece.tip_to_tip()}")]
   if piece.is_mitered() {
     rows.push(("between base lines", "{piece.between_base_lines}"))
