@@ -25,14 +25,21 @@ pub type Joint {
   tube: Tube,
   hub: Tube,
   body: Cylinder,  // It starts at this joint.
-  wall: F64,
+  pub readonly wall: F64,
   seam: Vector,
   obstacles: List<(Tube, Cylinder)>,
+}
+  claim @is_cut_to_fit(@hub)
+
+pub spec fn Joint.is_cut_to_fit(self, other: Tube) -> Bool {
+  opaque
+  any obstacle in @obstacles { obstacle.0 == other }
 }
 
 // `earlier` is the tubes that this end is cut to fit, of which its host is one.
 pub fn Joint.new(layout: Layout, tube: Tube, end: End, wall: F64, earlier: [Tube]) -> Joint {
   require host(tube, end) is some(first) and earlier.has(first)
+  claim every other: Tube { result.is_cut_to_fit(other) == earlier.has(other) }
 
   // The seam is square to the tube and faces neither left nor right, which leaves two choices.
   var seam = layout.cylinder(tube).axis.cross(leftward)
@@ -60,8 +67,27 @@ pub fn Joint.marks(self) -> [Side; 4] {
   [@tube.seam, second, opposite(@tube.seam), opposite(second)]
 }
 
+spec fn clears(contacts: [Contact], hits: [F64?]) -> Bool {
+  every at in 0..min(contacts.size, hits.size) {
+    if hits[at] is some(setback) { not (setback > contacts[at].setback) }
+  }
+}
+
 // Returns the first thing that the wall touches at each bearing, as the tube slides into the joint.
 pub fn Joint.contacts(self, bearings: [Bearing]) -> List<Contact> {
+  claim if succeeds {
+    every contact in result { @is_cut_to_fit(contact.against) }
+  }
+
+  // Every obstacle is tried, and the cut is never too shallow to clear one.
+  claim if succeeds {
+    every earlier in @obstacles { Joint.setbacks(obstacle: earlier.1) called }
+  }
+
+  claim if succeeds {
+    every Joint.setbacks returned hits { clears(result, hits) }
+  }
+
   quarter_turn = @quarter_turn()
   outwards = bearings.map(bearing => @seam * bearing.x + quarter_turn * bearing.y)
 

@@ -34,6 +34,24 @@ UnfitStock is Shown {
   }
 }
 
+// Whether this end was traced against just the earlier tubes of its joint, with its own wall. Only
+// an end that has no host is left square.
+spec fn is_right_cut(cut: Miter?, frame: Frame, tube: Tube, end: End) -> Bool {
+  opaque
+  some(traced) = cut else return host(tube, end) is none
+  (every other: Tube {
+    traced.joint.is_cut_to_fit(other)
+      == (tube.meets(end, other) and assembly.is_before(frame.order, other, tube))
+  })
+    and (every other in traced.touches { assembly.is_before(frame.order, other, tube) })
+    and identical(traced.joint.wall, F64(frame.tubing(tube).wall_at(tube.side_of(end))))
+}
+
+spec fn has_right_cuts(piece: Piece, frame: Frame) -> Bool {
+  is_right_cut(piece.start, frame, piece.tube, :start)
+    and is_right_cut(piece.finish, frame, piece.tube, :finish)
+}
+
 // What's left of the butt at this end, after what's sawn off and what's filed away.
 spec fn butt_left(piece: Piece, end: End, sawn_off: Mm) -> Mm? {
   some(butt) = piece.tubing.butt_at(piece.tube.side_of(end)) else return none
@@ -99,6 +117,10 @@ pub fn pieces(frame: Frame) -> List<Piece> {
     }
   }
 
+  claim if succeeds {
+    every piece in result { has_right_cuts(piece, frame) }
+  }
+
   // The refusal names the tube that was traced last, and there's no safe way to cut that one.
   claim if fails UnfitStock(unfit) {
     last mitered returned piece
@@ -117,6 +139,8 @@ fn mitered(frame: Frame, layout: Layout, tube: Tube) -> Piece {
     result.tube == tube and result.tubing == frame.tubing(tube) and result.trim is none
   }
 
+  claim if succeeds { has_right_cuts(result, frame) }
+
   start = miter(frame, layout, tube, :start)
   finish = miter(frame, layout, tube, :finish)
   setbacks = (start?.setback else 0.0) + (finish?.setback else 0.0)
@@ -125,6 +149,8 @@ fn mitered(frame: Frame, layout: Layout, tube: Tube) -> Piece {
 }
 
 fn miter(frame: Frame, layout: Layout, tube: Tube, end: End) -> Miter? {
+  claim if succeeds { is_right_cut(result, frame, tube, end) }
+
   if host(tube, end) is none { return none }
 
   earlier = assembly.cut_to_fit(frame.order, tube, end)
@@ -135,10 +161,7 @@ fn miter(frame: Frame, layout: Layout, tube: Tube, end: End) -> Miter? {
 
 fn cut_from_stock(take piece: Piece, min_butt: Distance) -> Piece {
   proved require piece.trim is none
-  claim if succeeds {
-    result.tube == (old piece).tube and result.tubing == (old piece).tubing
-  }
-
+  claim if succeeds { identical(result, Piece { ..old piece, trim: result.trim }) }
   claim if succeeds { is_well_trimmed(result, min_butt) }
   claim if fails UnfitStock(unfit) {
     unfit.tube == (old piece).tube and has_no_safe_trim(old piece, min_butt)

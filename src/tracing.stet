@@ -17,6 +17,7 @@ pub data Miter {
   setback: F64,       // From the middle of the joint to the base line, where the cut is deepest.
   depth: Coordinate,  // From the base line to the tube's tip.
   touches: List<Tube>,
+  joint: ProofOnly<Joint>,
 }
 
 // A loose tolerance gives a rough template, but the tube's lengths are still measured this closely.
@@ -30,7 +31,17 @@ const step_width = 0.0001
 
 data Sample { bearing: Bearing, around: F64, contact: Contact, mark: Side? = none }
 
+spec fn are_on(samples: [Sample], joint: Joint) -> Bool {
+  every sample in samples { joint.is_cut_to_fit(sample.contact.against) }
+}
+
 pub fn trace(joint: Joint, tolerance: Tolerance) -> Miter {
+  claim if succeeds { identical(result.joint, joint) }
+  claim before Joint.contacts(probed, _) { identical(probed, joint) }
+  claim if succeeds {
+    every tube in result.touches { joint.is_cut_to_fit(tube) }
+  }
+
   samples = survey(joint, min(F64(tolerance) / 4.0, widest_spacing))
   tip = samples.min_by(sample => sample.contact.setback) else panic("it has the four marks")
   setback = deepest_setback(samples)
@@ -50,21 +61,32 @@ pub fn trace(joint: Joint, tolerance: Tolerance) -> Miter {
     setback,
     depth: mm.nearest(setback - tip.contact.setback),
     touches: Tube.all.filter(tube => samples.any(sample => sample.contact.against == tube)),
+    joint: proof_only(joint),
   }
 }
 
 // Starts from the four marks, and halves every gap that's longer than `spacing` on the paper.
 fn survey(joint: Joint, spacing: F64) -> List<Sample> {
+  claim if succeeds { are_on(result, joint) }
+
   var samples = probe(joint, [vec2(1.0, 0.0), vec2(0.0, 1.0), vec2(-1.0, 0.0), vec2(0.0, -1.0)])
-  for at, side in joint.marks() { samples[at].mark = side }
+  for at, side in joint.marks() {
+    invariant are_on(samples, joint)
+
+    samples[at].mark = side
+  }
 
   // The seam is here twice while there are gaps to fill, so that the last quarter has an end.
   samples.push(Sample { ..samples[0], around: tau * joint.radius() })
   var gaps: List<(Size, Size)> = [(0, 1), (1, 2), (2, 3), (3, 4)]
   while not gaps.is_empty() {
+    invariant are_on(samples, joint)
+
     middles = probe(joint, bisect(samples, gaps))
     var halves = List<(Size, Size)>()
     for at, (left, right) in gaps {
+      invariant are_on(samples, joint)
+
       halves.extend([(left, samples.size), (samples.size, right)])
       samples.push(middles[at])
     }
@@ -78,6 +100,8 @@ fn survey(joint: Joint, spacing: F64) -> List<Sample> {
 }
 
 fn probe(joint: Joint, bearings: [Bearing]) -> List<Sample> {
+  claim if succeeds { are_on(result, joint) }
+
   angles = libm.angles(bearings)
   contacts = joint.contacts(bearings)
   List.filled_by(bearings.size, at => Sample {
