@@ -1,5 +1,7 @@
 // A wraparound template: a closed outline that stays close to a surveyed cut, with far fewer
 // points.
+part proofs/template
+
 import ./mm { Mm }
 import ./parts { Side }
 
@@ -30,6 +32,7 @@ pub fn Template.through(survey: [Point], circumference: Coordinate, slack: Coord
   require survey[survey.size - 1].around <= circumference
   claim result.circumference == circumference
   claim every point in survey { passes_near(result.points, point, slack) }
+  claim stays_near(result.points, survey + [Point { ..survey[0], around: circumference }], slack)
   claim every point in survey {
     if point.mark is not none { result.points.has(point) }
   }
@@ -44,6 +47,50 @@ spec fn passes_near(outline: [Point], point: Point, slack: Coordinate) -> Bool {
     or any i in 1..outline.size { is_near(point, outline[i - 1], outline[i], slack) }
 }
 
+// Whether every place on the outline is within `slack` of the path through the survey's points.
+spec fn stays_near(outline: [Point], survey: [Point], slack: Coordinate) -> Bool {
+  every i in 1..outline.size { line_stays_near(outline[i - 1], outline[i], survey, slack) }
+}
+
+spec fn line_stays_near(from: Point, to: Point, survey: [Point], slack: Coordinate) -> Bool {
+  opaque
+  every place: Place {
+    if place.is_between(from, to) { is_near_path(place, survey, slack) }
+  }
+}
+
+spec fn is_near_path(place: Place, path: [Point], slack: Coordinate) -> Bool {
+  any i in 1..path.size {
+    any other: Place {
+      other.is_between(path[i - 1], path[i]) and are_close(place, other, slack)
+    }
+  }
+}
+
+// The place that's `part / whole` of the way along a straight line.
+spec data Place { from: Point, to: Point, part: Int, whole: Int }
+
+spec fn Place.is_between(self, from: Point, to: Point) -> Bool {
+  @from == from and @to == to and 0 <= @part <= @whole and @whole > 0
+}
+
+// Its coordinates in thousandths, multiplied by `whole`.
+spec fn Place.x(self) -> Int {
+  @from.around.units * (@whole - @part) + @to.around.units * @part
+}
+
+spec fn Place.y(self) -> Int {
+  @from.height.units * (@whole - @part) + @to.height.units * @part
+}
+
+spec fn are_close(a: Place, b: Place, slack: Coordinate) -> Bool {
+  opaque
+  x = a.x() * b.whole - b.x() * a.whole
+  y = a.y() * b.whole - b.y() * a.whole
+  scale = a.whole * b.whole
+  x * x + y * y <= slack.units * slack.units * scale * scale
+}
+
 // Starts with a straight line from the first point to the last, and adds points until it's close
 // enough to all the others.
 fn outline(survey: [Point], slack: Coordinate) -> List<Point> {
@@ -51,13 +98,19 @@ fn outline(survey: [Point], slack: Coordinate) -> List<Point> {
   claim result.size >= 2 and is_left_to_right(result)
   claim result[0] == survey[0] and result[result.size - 1] == survey[survey.size - 1]
   claim every point in survey { passes_near(result, point, slack) }
+  claim stays_near(result, survey, slack)
   claim every point in survey {
     if point.mark is not none { result.has(point) }
   }
 
-  at = point_to_add(survey, slack) else return [survey[0], survey[survey.size - 1]]
+  at = point_to_add(survey, slack) else {
+    proof straight_line_stays_near(survey, slack)
+    return [survey[0], survey[survey.size - 1]]
+  }
+
   left = outline(survey[..at + 1], slack)
   right = outline(survey[at..], slack)
+  proof halves_stay_near(left, right, survey, at, slack)
   left + right[1..]
 }
 
