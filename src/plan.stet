@@ -34,8 +34,8 @@ UnfitStock is Shown {
   }
 }
 
-// Whether this end was traced against just the earlier tubes of its joint, with its own wall. Only
-// an end that has no host is left square.
+// Whether this end was traced against just the earlier tubes of its joint, with its own wall and to
+// the builder's tolerance. Only an end that has no host is left square.
 spec fn is_right_cut(cut: Miter?, frame: Frame, tube: Tube, end: End) -> Bool {
   opaque
   some(traced) = cut else return host(tube, end) is none
@@ -44,6 +44,7 @@ spec fn is_right_cut(cut: Miter?, frame: Frame, tube: Tube, end: End) -> Bool {
       == (tube.meets(end, other) and assembly.is_before(frame.order, other, tube))
   })
     and (every other in traced.touches { assembly.is_before(frame.order, other, tube) })
+    and traced.is_true_to_survey(frame.tolerance)
     and identical(traced.joint.wall, F64(frame.tubing(tube).wall_at(tube.side_of(end))))
 }
 

@@ -31,8 +31,11 @@ pub fn Template.through(survey: [Point], circumference: Coordinate, slack: Coord
   require every i in 1..survey.size { survey[i - 1].around <= survey[i].around }
   require survey[survey.size - 1].around <= circumference
   claim result.circumference == circumference
-  claim every point in survey { passes_near(result.points, point, slack) }
-  claim stays_near(result.points, survey + [Point { ..survey[0], around: circumference }], slack)
+  claim result.follows(survey, slack)
+  claim every point in result.points {
+    any surveyed in survey { surveyed.height == point.height }
+  }
+
   claim every point in survey {
     if point.mark is not none { result.points.has(point) }
   }
@@ -40,6 +43,14 @@ pub fn Template.through(survey: [Point], circumference: Coordinate, slack: Coord
   // The seam's height isn't worked out a second time, so rounding can't leave a step there.
   closed = survey + [Point { ..survey[0], around: circumference }]
   Template { circumference, points: outline(closed, slack) }
+}
+
+// Whether neither the outline nor the survey is ever more than `slack` from the other.
+pub spec fn Template.follows(self, survey: [Point], slack: Coordinate) -> Bool {
+  opaque
+  survey.size > 0
+    and (every point in survey { passes_near(@points, point, slack) })
+    and stays_near(@points, survey + [Point { ..survey[0], around: @circumference }], slack)
 }
 
 spec fn passes_near(outline: [Point], point: Point, slack: Coordinate) -> Bool {
@@ -99,6 +110,7 @@ fn outline(survey: [Point], slack: Coordinate) -> List<Point> {
   claim result[0] == survey[0] and result[result.size - 1] == survey[survey.size - 1]
   claim every point in survey { passes_near(result, point, slack) }
   claim stays_near(result, survey, slack)
+  claim every point in result { survey.has(point) }
   claim every point in survey {
     if point.mark is not none { result.has(point) }
   }

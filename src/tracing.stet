@@ -18,6 +18,17 @@ pub data Miter {
   depth: Coordinate,  // From the base line to the tube's tip.
   touches: List<Tube>,
   joint: ProofOnly<Joint>,
+  survey: ProofOnly<List<Point>>,
+}
+
+// Whether the template is within half the tolerance of the survey, and the depth is that of the
+// survey's highest point, with none of the template above it.
+pub spec fn Miter.is_true_to_survey(self, tolerance: Tolerance) -> Bool {
+  opaque
+  @template.follows(@survey, Mm(tolerance).div(2, :down))
+    and (any point in @survey { point.height == @depth })
+    and (every point in @survey { point.height <= @depth })
+    and (every point in @template.points { point.height <= @depth })
 }
 
 // A loose tolerance gives a rough template, but the tube's lengths are still measured this closely.
@@ -37,13 +48,13 @@ spec fn are_on(samples: [Sample], joint: Joint) -> Bool {
 
 pub fn trace(joint: Joint, tolerance: Tolerance) -> Miter {
   claim if succeeds { identical(result.joint, joint) }
+  claim if succeeds { result.is_true_to_survey(tolerance) }
   claim before Joint.contacts(probed, _) { identical(probed, joint) }
   claim if succeeds {
     every tube in result.touches { joint.is_cut_to_fit(tube) }
   }
 
   samples = survey(joint, min(F64(tolerance) / 4.0, widest_spacing))
-  tip = samples.min_by(sample => sample.contact.setback) else panic("it has the four marks")
   setback = deepest_setback(samples)
 
   points = samples.map(sample => Point {
@@ -52,6 +63,7 @@ pub fn trace(joint: Joint, tolerance: Tolerance) -> Miter {
     mark: sample.mark,
   })
 
+  tip = points.max_by(point => point.height) else panic("it has the four marks")
   Miter {
     template: Template.through(
       points,
@@ -59,9 +71,10 @@ pub fn trace(joint: Joint, tolerance: Tolerance) -> Miter {
       Mm(tolerance).div(2, :down),
     ),
     setback,
-    depth: mm.nearest(setback - tip.contact.setback),
+    depth: tip.height,
     touches: Tube.all.filter(tube => samples.any(sample => sample.contact.against == tube)),
     joint: proof_only(joint),
+    survey: proof_only(points),
   }
 }
 
