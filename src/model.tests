@@ -101,16 +101,60 @@ fn Half.outward(self, around: F64) -> Vector {
   @seam * angle.cos() + @heading.cross(@seam) * angle.sin()
 }
 
-// How far the wall gets from the tube's middle, tried at 17 depths.
-fn Half.reach(self, around: F64) -> F64 {
-  outward = @outward(around)
-  var least = F64.infinity()
-  for depth in 0..=16 {
-    point = @middle + outward * (@body.radius - @wall * F64(depth) / 16.0)
-    for other in @earlier { least = min(least, other.distance_from(point, @heading)) }
+// Finds the bottom of a dip that's within `stride` of `start`, by ever shorter steps. Returns where
+// it is, and its height.
+fn bottom_near(start: F64, stride: F64, height: fn(F64) -> F64) -> (F64, F64) {
+  var best = (start, height(start)), step = stride
+  while step > 0.00002 {
+    for place in [best.0 - step, best.0 + step] {
+      found = height(place)
+      if found < best.1 { best = (place, found) }
+    }
+
+    if best.1 == F64.infinity() { break }
+    step /= 2.0
   }
 
+  best
+}
+
+// Returns the place in the wall, level with the tube's middle, that's first to run into the rod,
+// and how far it gets.
+fn Half.first_touch(self, other: Rod, around: F64) -> (Vector, F64) {
+  outward = @outward(around)
+  (depth, distance) = bottom_near(@wall / 2.0, @wall / 2.0, depth => {
+    other.distance_from(@in_wall(outward, depth), @heading)
+  })
+
+  (@in_wall(outward, depth), distance)
+}
+
+fn Half.in_wall(self, outward: Vector, depth: F64) -> Vector {
+  @middle + outward * (@body.radius - depth.clamp(0.0, @wall))
+}
+
+// How far the wall gets from the tube's middle.
+fn Half.reach(self, around: F64) -> F64 {
+  var least = F64.infinity()
+  for other in @earlier { least = min(least, @first_touch(other, around).1) }
   least
+}
+
+// Whether the cut comes within `radius` of a place on the paper, whose y is from the tube's middle.
+// It does if that circle has both metal and air in it, which allows for a sheer step.
+fn Half.cut_passes_near(self, place: Vec2<F64>, radius: F64) -> Bool {
+  var has_metal = false, has_air = false
+  for at in 0..1024 {
+    // This starts at the center, and scatters evenly across the circle.
+    aside = radius * (F64((at * 633 + 512) % 1024) / 512.0 - 1.0)
+    half_chord = (radius * radius - aside * aside).sqrt()
+    reach = @reach(place.x + aside)
+    if place.y - half_chord <= reach { has_metal = true }
+    if place.y + half_chord >= reach { has_air = true }
+    if has_metal and has_air { return true }
+  }
+
+  false
 }
 
 fn facing(side: Side) -> Vector {
@@ -124,11 +168,13 @@ fn facing(side: Side) -> Vector {
   }
 }
 
+fn on_paper(point: Point) -> Vec2<F64> { vec2(F64(point.around), F64(point.height)) }
+
 fn distance_to_outline(place: Vec2<F64>, outline: [Point]) -> F64 {
   var least = F64.infinity()
   for at in 1..outline.size {
-    from = vec2(F64(outline[at - 1].around), F64(outline[at - 1].height))
-    line = vec2(F64(outline[at].around), F64(outline[at].height)) - from
+    from = on_paper(outline[at - 1])
+    line = on_paper(outline[at]) - from
     part = ((place - from).dot(line) / max(line.dot(line), 1e-12)).clamp(0.0, 1.0)
     least = min(least, (from + line * part - place).length())
   }
@@ -159,6 +205,14 @@ fn expect_end_fits(frame: Frame, piece: Piece, end: End) -> F64 {
     height = model.reach(around) - base
     expect distance_to_outline(vec2(around, height), outline) <= F64(frame.tolerance)
     expect -0.002 <= height <= F64(miter.depth) + 0.1
+  }
+
+  // The other way round, the outline has no spike that strays from the cut.
+  for at in 1..outline.size {
+    for part in [0.0, 0.25, 0.5, 0.75] {
+      place = on_paper(outline[at - 1]).mix(on_paper(outline[at]), part)
+      expect model.cut_passes_near(place + vec2(0.0, base), F64(frame.tolerance))
+    }
   }
 
   expect outline.count(point => point.mark is not none) == 5
