@@ -6,7 +6,9 @@ import vectors { Vec2, Vec3, vec2, vec3 }
 import ./frame { Frame }
 import ./parts { End, Side, Tube }
 import ./plan { Piece }
+import ./report
 import ./template { Point }
+import ./tracing { Miter }
 
 type Vector = Vec3<F64>
 
@@ -182,58 +184,137 @@ fn distance_to_outline(place: Vec2<F64>, outline: [Point]) -> F64 {
   least
 }
 
-// Compares one end with the model, and returns how far its base line is from the tube's middle.
-fn expect_end_fits(frame: Frame, piece: Piece, end: End) -> F64 {
-  model = half(frame, piece.tube, end)
-  circumference = tau * model.body.radius
-  half_length = (model.body.to - model.middle).length()
-  some(miter) = piece.miter(end) else {
-    // A square end touches nothing on its way.
-    if not piece.is_mitered() { return half_length }
-    for at in 0..16 {
-      expect model.reach(circumference * F64(at) / 16.0) >= half_length
+fn Half.length(self) -> F64 { (@body.to - @middle).length() }
+fn Half.circumference(self) -> F64 { tau * @body.radius }
+
+fn Half.evenly_round(self) -> List<F64> {
+  List.filled_by(211, at => @circumference() * F64(at) / 211.0)
+}
+
+// How far the cut's deepest point and its tip are from the tube's middle.
+data Extent { base: F64, tip: F64 }
+
+// `hints` are more places to start looking, in case a notch or a horn is very narrow.
+fn Half.extent(self, hints: [F64]) -> Extent {
+  places = (@evenly_round() + hints).sorted_by(around => around)
+  reaches = places.map(around => @reach(around))
+  stride = @circumference() / 211.0
+  var extent = Extent { base: F64.infinity(), tip: -F64.infinity() }
+  for at, around in places {
+    neighbors = [at + places.size - 1, at + 1].map(other => reaches[other % places.size])
+    if neighbors.all(other => reaches[at] <= other) {
+      extent.base = min(extent.base, bottom_near(around, stride, near => @reach(near)).1)
     }
 
-    return half_length
+    if neighbors.all(other => reaches[at] >= other) {
+      extent.tip = max(extent.tip, -bottom_near(around, stride, near => -@reach(near)).1)
+    }
   }
 
-  base = half_length - miter.setback
-  outline = miter.template.points
-  expect (F64(miter.template.circumference) - circumference).abs() <= 0.001
-  for at in 0..211 {
-    around = circumference * F64(at) / 211.0
-    height = model.reach(around) - base
-    expect distance_to_outline(vec2(around, height), outline) <= F64(frame.tolerance)
-    expect -0.002 <= height <= F64(miter.depth) + 0.1
+  extent
+}
+
+// Whether the wall faces this way at that place on the paper, which is a quarter mark.
+fn Half.faces(self, around: F64, side: Side) -> Bool {
+  outward = @outward(around)
+  if side is :left | :right { return outward.dot(facing(side)) > 0.3 }
+
+  // The top of a tube that's nearly vertical only just faces up.
+  outward.y.abs() < 0.001 and outward.dot(facing(side)) > -0.001
+}
+
+// The outline and the cut are each within the tolerance of the other, everywhere.
+fn Half.expect_outline_fits(self, outline: [Point], base: F64, tolerance: F64) {
+  for around in @evenly_round() {
+    expect distance_to_outline(vec2(around, @reach(around) - base), outline) <= tolerance
   }
 
-  // The other way round, the outline has no spike that strays from the cut.
   for at in 1..outline.size {
     for part in [0.0, 0.25, 0.5, 0.75] {
       place = on_paper(outline[at - 1]).mix(on_paper(outline[at]), part)
-      expect model.cut_passes_near(place + vec2(0.0, base), F64(frame.tolerance))
+      expect @cut_passes_near(place + vec2(0.0, base), tolerance)
+    }
+  }
+}
+
+// A tip may come out this much blunter than the model's, however loose the tolerance is.
+fn bluntness(frame: Frame) -> F64 { min(F64(frame.tolerance), 0.1) }
+
+// One end by the model's measure. Each distance is from the tube's middle.
+data Measured { extent: Extent, marks: Map<Side, F64> }
+
+fn Half.expect_miter_fits(self, frame: Frame, miter: Miter) -> Measured {
+  outline = miter.template.points
+  base = @length() - miter.setback
+  expect (F64(miter.template.circumference) - @circumference()).abs() <= 0.001
+  @expect_outline_fits(outline, base, F64(frame.tolerance))
+
+  extent = @extent(outline.map(point => F64(point.around)))
+  expect (extent.base - base).abs() <= 0.002
+  expect -0.002 <= extent.tip - base - F64(miter.depth) <= bluntness(frame)
+
+  var marks = Map<Side, F64>()
+  marked = outline.filter(point => point.mark is not none)
+  expect marked.size == 5
+  for quarters, point in marked {
+    side = point.mark else panic("it's marked")
+    around = @circumference() * F64(quarters) / 4.0
+    expect (F64(point.around) - around).abs() <= 0.001 and @faces(around, side)
+    marks[side] = @reach(around)
+  }
+
+  Measured { extent, marks }
+}
+
+fn expect_end_fits(frame: Frame, piece: Piece, end: End) -> Measured {
+  model = half(frame, piece.tube, end)
+  if piece.miter(end) is some(miter) { return model.expect_miter_fits(frame, miter) }
+
+  // A square end touches nothing on its way.
+  if piece.is_mitered() {
+    for at in 0..16 {
+      expect model.reach(model.circumference() * F64(at) / 16.0) >= model.length()
     }
   }
 
-  expect outline.count(point => point.mark is not none) == 5
-  for point in outline {
-    some(side) = point.mark else continue
-    outward = model.outward(F64(point.around))
-    if side is :left | :right {
-      expect outward.dot(facing(side)) > 0.3
-    } else {
-      // The top of a tube that's nearly vertical only just faces up.
-      expect outward.y.abs() < 0.001 and outward.dot(facing(side)) > -0.001
-    }
+  Measured {
+    extent: Extent { base: model.length(), tip: model.length() },
+    marks: Map.of(Side.all, side => (side, model.length())),
+  }
+}
+
+// A figure in the cut list, as the builder reads it.
+fn listed(piece: Piece, label: Str) -> F64 {
+  row = report.instructions(piece).first_where(each => each.0 == label) else panic("it's listed")
+  row.1.to_float() else panic("it's a number")
+}
+
+fn expect_lengths_agree(frame: Frame, piece: Piece, start: Measured, finish: Measured) {
+  shortfall = start.extent.tip + finish.extent.tip - listed(piece, "length, tip to tip")
+  expect -0.003 <= shortfall <= 2.0 * bluntness(frame)
+  if not piece.is_mitered() {
+    expect shortfall.abs() <= 0.001
+    return
   }
 
-  base
+  expect (start.extent.base + finish.extent.base - listed(piece, "between base lines")).abs() <= 0.003
+  sides = start.marks.keys().filter(side => finish.marks.has(side))
+  expect sides.size == 4
+  for side in sides {
+    between = [start, finish].sum(end => end.marks.get(side) else panic("both ends have it"))
+    expect (between - listed(piece, "between cuts, {side.name}")).abs() <= 0.002
+  }
 }
 
 pub fn expect_frame_fits(frame: Frame, pieces: [Piece]) {
   expect pieces.map(piece => piece.tube) == frame.order
   for piece in pieces {
-    between = expect_end_fits(frame, piece, :start) + expect_end_fits(frame, piece, :finish)
-    expect (F64(piece.between_base_lines) - between).abs() <= 0.001
+    start = expect_end_fits(frame, piece, :start)
+    finish = expect_end_fits(frame, piece, :finish)
+    expect_lengths_agree(frame, piece, start, finish)
+
+    setbacks = (piece.start?.setback else 0.0) + (piece.finish?.setback else 0.0)
+    body = rod(frame, piece.tube)
+    expect (F64(piece.between_base_lines) + setbacks - (body.to - body.from).length()).abs() <= 0.001
   }
 }
