@@ -3,7 +3,7 @@
 // any earlier tube.
 import math { tau }
 import vectors { Vec2, Vec3, vec2, vec3 }
-import ./frame { Frame }
+import ./frame { Butt, Frame, Tubing }
 import ./parts { End, Side, Tube }
 import ./plan { Piece }
 import ./report
@@ -18,6 +18,44 @@ fn Rod.direction(self) -> Vector { (@to - @from) / (@to - @from).length() }
 
 fn leaning_back(degrees: F64) -> Vector {
   vec3((180.0 - degrees).to_radians().cos(), 0.0, degrees.to_radians().sin())
+}
+
+fn tubing(frame: Frame, tube: Tube) -> Tubing {
+  stays = if tube is :left_chainstay | :right_chainstay {
+    frame.rear?.chainstays.tubing
+  } else {
+    frame.rear?.seatstays.tubing
+  }
+
+  match tube {
+    :shell => frame.shell.tubing
+    :head_tube => frame.head_tube.tubing
+    :seat_tube => frame.seat_tube.tubing
+    :down_tube => frame.down_tube.tubing
+    :top_tube => frame.top_tube.tubing
+    else => stays else panic("the frame has stays")
+  }
+}
+
+// Each rod runs upward, forward or leftward.
+table rod_end(side: Side) -> End {
+  :bottom or :rear or :right => :start
+  :top or :front or :left    => :finish
+}
+
+// The tubes that its start and its finish stand on. The shape of a cut doesn't depend on this.
+table lands_on(tube: Tube) -> [Tube?; 2] {
+  :shell or :head_tube                => [none, none]
+  :seat_tube                          => [Tube.shell, none]
+  :down_tube                          => [Tube.shell, Tube.head_tube]
+  :top_tube                           => [Tube.seat_tube, Tube.head_tube]
+  :left_chainstay or :right_chainstay => [none, Tube.shell]
+  :left_seatstay or :right_seatstay   => [none, Tube.seat_tube]
+}
+
+fn butt(frame: Frame, tube: Tube, end: End) -> Butt? {
+  some(stock) = tubing(frame, tube).stock else return none
+  stock.butts.first_where(each => rod_end(each.at) == end)
 }
 
 fn rod(frame: Frame, tube: Tube) -> Rod {
@@ -39,7 +77,7 @@ fn rod(frame: Frame, tube: Tube) -> Rod {
     else => stay(frame, tube, seat_top, seat)
   }
 
-  Rod { from, to, radius: F64(frame.tubing(tube).diameter) / 2.0 }
+  Rod { from, to, radius: F64(tubing(frame, tube).diameter) / 2.0 }
 }
 
 fn stay(frame: Frame, tube: Tube, seat_top: Vector, seat: Vector) -> (Vector, Vector) {
@@ -92,7 +130,7 @@ fn half(frame: Frame, tube: Tube, end: End) -> Half {
     heading: if end == :start { -along } else { along },
     seam: if square_to_it.dot(facing(tube.seam)) < 0.0 { -square_to_it } else { square_to_it },
     body,
-    wall: F64(frame.tubing(tube).wall_at(tube.side_of(end))),
+    wall: F64(butt(frame, tube, end)?.wall else tubing(frame, tube).wall),
     earlier: frame.order[..frame.order.find(tube) else 0].map(other => rod(frame, other)),
   }
 }
@@ -268,6 +306,7 @@ fn Half.expect_miter_fits(self, frame: Frame, miter: Miter) -> Measured {
 
 fn expect_end_fits(frame: Frame, piece: Piece, end: End) -> Measured {
   model = half(frame, piece.tube, end)
+  expect (piece.miter(end) is none) == (lands_on(piece.tube)[Int(end)] is none)
   if piece.miter(end) is some(miter) { return model.expect_miter_fits(frame, miter) }
 
   // A square end touches nothing on its way.
@@ -297,7 +336,8 @@ fn expect_lengths_agree(frame: Frame, piece: Piece, start: Measured, finish: Mea
     return
   }
 
-  expect (start.extent.base + finish.extent.base - listed(piece, "between base lines")).abs() <= 0.003
+  expect (start.extent.base + finish.extent.base - listed(piece, "between base lines")).abs()
+    <= 0.003
   sides = start.marks.keys().filter(side => finish.marks.has(side))
   expect sides.size == 4
   for side in sides {
@@ -306,15 +346,68 @@ fn expect_lengths_agree(frame: Frame, piece: Piece, start: Measured, finish: Mea
   }
 }
 
+// Saws the stock as the cut list says, and measures what's left of each butt.
+fn expect_stock_is_used_well(frame: Frame, piece: Piece, start: Extent, finish: Extent) {
+  some(stock) = tubing(frame, piece.tube).stock else return
+  var length = F64(stock.length)
+  for side in Side.all {
+    if side != piece.tube.start and side != piece.tube.finish { continue }
+    sawn_off = listed(piece, "saw off stock, {side.name}")
+    expect sawn_off >= 0.0
+    length -= sawn_off
+
+    some(thick) = butt(frame, piece.tube, rod_end(side)) else continue
+    cut = if rod_end(side) == :start { start } else { finish }
+    left = listed(piece, "butt remaining, {side.name}")
+    expect -0.004
+      <= left - (F64(thick.length) - sawn_off - (cut.tip - cut.base))
+      <= bluntness(frame)
+    expect F64(frame.min_butt) <= left <= start.base + finish.base + 0.003
+  }
+
+  expect (length - listed(piece, "length, tip to tip")).abs() < 0.0005
+}
+
+fn extent(frame: Frame, tube: Tube, end: End) -> Extent {
+  model = half(frame, tube, end)
+  is_square = lands_on(tube)[Int(end)] is none
+  if is_square { Extent { base: model.length(), tip: model.length() } } else { model.extent([]) }
+}
+
+// Slides the tube along its stock, and returns the most that it can have to spare on every count:
+// at each tip, of each butt, and between each butt and the far cut. It's negative if it won't go.
+pub fn stock_to_spare(frame: Frame, tube: Tube) -> F64 {
+  length = F64(tubing(frame, tube).stock?.length else panic("the tube has stock"))
+  (start, finish) = (extent(frame, tube, :start), extent(frame, tube, :finish))
+  (_, shortage) = bottom_near(length / 2.0, length / 2.0, middle => {
+    var least = F64.infinity()
+    for (end, cut, far_cut, to_end) in [
+      (End.start, start, finish, middle),
+      (End.finish, finish, start, length - middle),
+    ] {
+      least = min(least, to_end - cut.tip)
+      some(thick) = butt(frame, tube, end) else continue
+      left = F64(thick.length) - (to_end - cut.base)
+      least = min(least, min(left - F64(frame.min_butt), cut.base + far_cut.base - left))
+    }
+
+    -least
+  })
+
+  -shortage
+}
+
 pub fn expect_frame_fits(frame: Frame, pieces: [Piece]) {
   expect pieces.map(piece => piece.tube) == frame.order
   for piece in pieces {
     start = expect_end_fits(frame, piece, :start)
     finish = expect_end_fits(frame, piece, :finish)
     expect_lengths_agree(frame, piece, start, finish)
+    expect_stock_is_used_well(frame, piece, start.extent, finish.extent)
 
     setbacks = (piece.start?.setback else 0.0) + (piece.finish?.setback else 0.0)
     body = rod(frame, piece.tube)
-    expect (F64(piece.between_base_lines) + setbacks - (body.to - body.from).length()).abs() <= 0.001
+    expect (F64(piece.between_base_lines) + setbacks - (body.to - body.from).length()).abs()
+      <= 0.001
   }
 }

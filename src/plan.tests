@@ -142,6 +142,60 @@ test "frames of many shapes, put together in any order, fit the model" (design: 
   model.expect_frame_fits(frame, pieces(frame))
 }
 
+// Stock for one tube. Its length and its butts are near what the tube needs, so that it's sometimes
+// only just enough, and sometimes not.
+data Purchase { tube: Tube, extra: Notch, start_butt: Notch?, finish_butt: Notch?, min_butt: Notch }
+
+fn Purchase.stock(self, needed: Mm, wall: Mm) -> Stock {
+  length = needed + [Mm(60), 40, 20, 10, 5, 100, 200, 1, 0.001, 0, -0.001][@extra]
+  var butts = List<Butt>(), unbutted = length
+  for (at, size, thicker) in [
+    (@tube.start, @start_butt, Mm(0.3)),
+    (@tube.finish, @finish_butt, Mm(0.7)),
+  ] {
+    some(step) = size else continue
+    thick = min([Mm(120), 150, 100, 80, 70, 60, 50, 30, 250, needed, length][step], unbutted)
+    if thick > 0 { butts.push(Butt { at, length: thick, wall: wall + thicker }) }
+    unbutted -= thick
+  }
+
+  Stock { length, butts: if @extra % 2 == 0 { butts } else { butts.reversed() } }
+}
+
+fn Purchase.apply(self, edit frame: Frame) {
+  needed = pieces(frame).first_where(piece => piece.tube == @tube)?.tip_to_tip()
+    else panic("the frame has stays")
+  stock = @stock(needed, frame.tubing(@tube).wall)
+  frame.min_butt = notch(0, 80, @min_butt)
+  edit rear = frame.rear else panic("the frame has stays")
+  match @tube {
+    :shell => frame.shell.tubing.stock = stock
+    :head_tube => frame.head_tube.tubing.stock = stock
+    :seat_tube => frame.seat_tube.tubing.stock = stock
+    :down_tube => frame.down_tube.tubing.stock = stock
+    :top_tube => frame.top_tube.tubing.stock = stock
+    :left_chainstay | :right_chainstay => rear.chainstays.tubing.stock = stock
+    :left_seatstay | :right_seatstay => rear.seatstays.tubing.stock = stock
+  }
+}
+
+test "any tube is cut safely from any stock, unless the model can't do that either" (
+  design: Design,
+  purchase: Purchase,
+) {
+  set_time_limit(300s)
+  var frame = design.frame()
+  frame.tolerance = 0.4
+  purchase.apply(edit frame)
+
+  made = pieces(frame) catch UnfitStock(unfit) {
+    expect model.stock_to_spare(frame, unfit.tube) <= 0.004
+    return
+  }
+
+  model.expect_frame_fits(frame, made)
+}
+
 // With no stock, a tube can be any length.
 fn rough_road() -> Frame {
   var frame = samples.road()
