@@ -10,11 +10,11 @@ import ./report
 import ./template { Point }
 import ./tracing { Miter }
 
-type Vector = Vec3<F64>
+pub type Vector = Vec3<F64>
 
-data Rod { from: Vector, to: Vector, radius: F64 }
+pub data Rod { from: Vector, to: Vector, radius: F64 }
 
-fn Rod.direction(self) -> Vector { (@to - @from) / (@to - @from).length() }
+pub fn Rod.direction(self) -> Vector { (@to - @from) / (@to - @from).length() }
 
 fn leaning_back(degrees: F64) -> Vector {
   vec3((180.0 - degrees).to_radians().cos(), 0.0, degrees.to_radians().sin())
@@ -44,7 +44,7 @@ table rod_end(side: Side) -> End {
 }
 
 // The tubes that its start and its finish stand on. The shape of a cut doesn't depend on this.
-table lands_on(tube: Tube) -> [Tube?; 2] {
+pub table lands_on(tube: Tube) -> [Tube?; 2] {
   :shell or :head_tube                => [none, none]
   :seat_tube                          => [Tube.shell, none]
   :down_tube                          => [Tube.shell, Tube.head_tube]
@@ -58,7 +58,7 @@ fn butt(frame: Frame, tube: Tube, end: End) -> Butt? {
   stock.butts.first_where(each => rod_end(each.at) == end)
 }
 
-fn rod(frame: Frame, tube: Tube) -> Rod {
+pub fn rod(frame: Frame, tube: Tube) -> Rod {
   head = leaning_back(frame.head_tube.angle)
   head_top = vec3(F64(frame.reach), 0.0, F64(frame.stack))
   head_bottom = head_top - head * F64(frame.head_tube.length)
@@ -112,7 +112,7 @@ fn Rod.distance_from(self, point: Vector, heading: Vector) -> F64 {
 }
 
 // Half of a tube, with a template wrapped round it.
-data Half {
+pub data Half {
   middle: Vector,
   heading: Vector,
   seam: Vector,
@@ -121,7 +121,7 @@ data Half {
   earlier: List<Rod>,
 }
 
-fn half(frame: Frame, tube: Tube, end: End) -> Half {
+pub fn half(frame: Frame, tube: Tube, end: End) -> Half {
   body = rod(frame, tube)
   along = body.direction()
   square_to_it = vec3(-along.z, 0.0, along.x) / along.x.hypot(along.z)
@@ -143,7 +143,7 @@ fn Half.outward(self, around: F64) -> Vector {
 
 // Finds the bottom of a dip that's within `stride` of `start`, by ever shorter steps. Returns where
 // it is, and its height.
-fn bottom_near(start: F64, stride: F64, height: fn(F64) -> F64) -> (F64, F64) {
+pub fn bottom_near(start: F64, stride: F64, height: fn(F64) -> F64) -> (F64, F64) {
   var best = (start, height(start)), step = stride
   while step > 0.00002 {
     for place in [best.0 - step, best.0 + step] {
@@ -160,7 +160,7 @@ fn bottom_near(start: F64, stride: F64, height: fn(F64) -> F64) -> (F64, F64) {
 
 // Returns the place in the wall, level with the tube's middle, that's first to run into the rod,
 // and how far it gets.
-fn Half.first_touch(self, other: Rod, around: F64) -> (Vector, F64) {
+pub fn Half.first_touch(self, other: Rod, around: F64) -> (Vector, F64) {
   outward = @outward(around)
   (depth, distance) = bottom_near(@wall / 2.0, @wall / 2.0, depth => {
     other.distance_from(@in_wall(outward, depth), @heading)
@@ -229,27 +229,29 @@ fn Half.evenly_round(self) -> List<F64> {
   List.filled_by(211, at => @circumference() * F64(at) / 211.0)
 }
 
-// How far the cut's deepest point and its tip are from the tube's middle.
-data Extent { base: F64, tip: F64 }
-
-// `hints` are more places to start looking, in case a notch or a horn is very narrow.
-fn Half.extent(self, hints: [F64]) -> Extent {
+// The least that a measure comes to, anywhere round the tube. `hints` are more places to start
+// looking, in case a dip is very narrow.
+pub fn Half.lowest(self, hints: [F64], measure: fn(F64) -> F64) -> F64 {
   places = (@evenly_round() + hints).sorted_by(around => around)
-  reaches = places.map(around => @reach(around))
-  stride = @circumference() / 211.0
-  var extent = Extent { base: F64.infinity(), tip: -F64.infinity() }
+  values = places.map(measure)
+  var least = F64.infinity()
   for at, around in places {
-    neighbors = [at + places.size - 1, at + 1].map(other => reaches[other % places.size])
-    if neighbors.all(other => reaches[at] <= other) {
-      extent.base = min(extent.base, bottom_near(around, stride, near => @reach(near)).1)
-    }
-
-    if neighbors.all(other => reaches[at] >= other) {
-      extent.tip = max(extent.tip, -bottom_near(around, stride, near => -@reach(near)).1)
+    if [at + places.size - 1, at + 1].all(next => values[at] <= values[next % places.size]) {
+      least = min(least, bottom_near(around, @circumference() / 211.0, measure).1)
     }
   }
 
-  extent
+  least
+}
+
+// How far the cut's deepest point and its tip are from the tube's middle.
+data Extent { base: F64, tip: F64 }
+
+fn Half.extent(self, hints: [F64]) -> Extent {
+  Extent {
+    base: @lowest(hints, around => @reach(around)),
+    tip: -@lowest(hints, around => -@reach(around)),
+  }
 }
 
 // Whether the wall faces this way at that place on the paper, which is a quarter mark.

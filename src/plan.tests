@@ -1,3 +1,4 @@
+import ./faults
 import ./frame { Butt, Stock, Tolerance }
 import ./model
 import ./samples
@@ -142,6 +143,20 @@ test "frames of many shapes, put together in any order, fit the model" (design: 
   model.expect_frame_fits(frame, pieces(frame))
 }
 
+fn change_tubing(edit frame: Frame, tube: Tube, change: fn(Tubing) -> Tubing) {
+  tubing = change(frame.tubing(tube))
+  edit rear = frame.rear else panic("the frame has stays")
+  match tube {
+    :shell => frame.shell.tubing = tubing
+    :head_tube => frame.head_tube.tubing = tubing
+    :seat_tube => frame.seat_tube.tubing = tubing
+    :down_tube => frame.down_tube.tubing = tubing
+    :top_tube => frame.top_tube.tubing = tubing
+    :left_chainstay | :right_chainstay => rear.chainstays.tubing = tubing
+    :left_seatstay | :right_seatstay => rear.seatstays.tubing = tubing
+  }
+}
+
 // Stock for one tube. Its length and its butts are near what the tube needs, so that it's sometimes
 // only just enough, and sometimes not.
 data Purchase { tube: Tube, extra: Notch, start_butt: Notch?, finish_butt: Notch?, min_butt: Notch }
@@ -167,16 +182,7 @@ fn Purchase.apply(self, edit frame: Frame) {
     else panic("the frame has stays")
   stock = @stock(needed, frame.tubing(@tube).wall)
   frame.min_butt = notch(0, 80, @min_butt)
-  edit rear = frame.rear else panic("the frame has stays")
-  match @tube {
-    :shell => frame.shell.tubing.stock = stock
-    :head_tube => frame.head_tube.tubing.stock = stock
-    :seat_tube => frame.seat_tube.tubing.stock = stock
-    :down_tube => frame.down_tube.tubing.stock = stock
-    :top_tube => frame.top_tube.tubing.stock = stock
-    :left_chainstay | :right_chainstay => rear.chainstays.tubing.stock = stock
-    :left_seatstay | :right_seatstay => rear.seatstays.tubing.stock = stock
-  }
+  change_tubing(edit frame, @tube, had => Tubing { ..had, stock })
 }
 
 test "any tube is cut safely from any stock, unless the model can't do that either" (
@@ -187,13 +193,7 @@ test "any tube is cut safely from any stock, unless the model can't do that eith
   var frame = design.frame()
   frame.tolerance = 0.4
   purchase.apply(edit frame)
-
-  made = pieces(frame) catch UnfitStock(unfit) {
-    expect model.stock_to_spare(frame, unfit.tube) <= 0.004
-    return
-  }
-
-  model.expect_frame_fits(frame, made)
+  expect faults.expect_right_verdict(frame) is none | some("stock")
 }
 
 // With no stock, a tube can be any length.
@@ -221,15 +221,27 @@ type Slip =
   | drop(Percent)
   | spacing(Percent)
   | seatstay_height(Percent)
+  | shell_width(Percent)
+  | down_tube_front(Percent)
+  | top_tube_front(Percent)
+  | axle_distance(Percent)
+  | chainstay_offset(Percent)
+  | seatstay_offset(Percent)
+  | chainstay_dropout(Percent)
+  | seatstay_dropout(Percent)
+  | diameter(Tube, Percent)
+  | wall(Tube, Percent)
 
 fn scaled(length: Mm, percent: Percent) -> Mm {
   max((length * (100 + percent)).div(100, :down), 0.001)
 }
 
+fn thickest_wall(diameter: Mm) -> Mm { (diameter - 0.001).div(2, :down) }
+
 fn any_angle(percent: Percent) -> F64 { F64((percent + 405).floor_mod(1001) + 1) * 180.0 / 1002.0 }
 
 fn Slip.apply(self, edit frame: Frame) {
-  var rear = frame.rear else panic("the road frame has stays")
+  edit rear = frame.rear else panic("the road frame has stays")
   match self {
     :stack(percent) => frame.stack = scaled(560, percent)
     :reach(percent) => frame.reach = scaled(385, percent)
@@ -238,23 +250,39 @@ fn Slip.apply(self, edit frame: Frame) {
     :head_length(percent) => frame.head_tube.length = scaled(150, percent)
     :seat_length(percent) => frame.seat_tube.length = scaled(540, percent)
     :top_tube_rear(percent) => frame.top_tube.below_seat_tube_top = scaled(60, percent)
-    :drop(percent) => rear.drop = Mm((percent + 470).floor_mod(801) - 400)
+    :drop(percent) => {
+      steepest = rear.axle_distance - 0.001
+      rear.drop = Mm((percent + 470).floor_mod(801) - 400).clamp(-steepest, steepest)
+    }
     :spacing(percent) => rear.spacing = scaled(136, percent)
     :seatstay_height(percent) => rear.seatstays.below_seat_tube_top = scaled(60, percent)
+    :shell_width(percent) => frame.shell.width = scaled(68, percent)
+    :down_tube_front(percent) => frame.down_tube.above_head_tube_bottom = scaled(40, percent)
+    :top_tube_front(percent) => frame.top_tube.below_head_tube_top = scaled(25, percent)
+    :axle_distance(percent) =>
+      rear.axle_distance = max(scaled(415, percent), rear.drop.abs() + 0.001)
+    :chainstay_offset(percent) => rear.chainstays.offset = scaled(20, percent)
+    :seatstay_offset(percent) => rear.seatstays.offset = scaled(6, percent)
+    :chainstay_dropout(percent) => rear.chainstays.dropout = scaled(50, percent)
+    :seatstay_dropout(percent) => rear.seatstays.dropout = scaled(50, percent)
+    :diameter(tube, percent) => change_tubing(edit frame, tube, had => {
+      diameter = scaled(had.diameter, percent).clamp(1, 500)
+      Tubing { diameter, wall: min(had.wall, thickest_wall(diameter)) }
+    })
+    :wall(tube, percent) => change_tubing(edit frame, tube, had => {
+      Tubing { ..had, wall: min(scaled(had.wall, percent), thickest_wall(had.diameter)) }
+    })
   }
-
-  frame.rear = rear
 }
 
-test "a frame with mistyped dimensions is refused, or else still fits the model" (
+test "a frame with mistyped dimensions is refused for a real fault, or else still fits the model" (
   slips: [Slip; 2],
 ) {
   set_time_limit(300s)
   var frame = rough_road()
   for slip in slips { slip.apply(edit frame) }
 
-  made = pieces(frame) catch _ { return }
-  model.expect_frame_fits(frame, made)
+  _ = faults.expect_right_verdict(frame)
 }
 
 test "the marks are named for the way they face, however far a tube leans" {
