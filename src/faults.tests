@@ -64,7 +64,7 @@ fn landing_to_spare(frame: Frame, tube: Tube, hub: Tube) -> F64 {
   host = rod(frame, hub)
   axis = host.direction()
   endless = Rod { ..host, from: host.from - axis * 1e7, to: host.to + axis * 1e7 }
-  half.lowest([], around => {
+  half.lowest(half.quarters(), around => {
     (place, distance) = half.first_touch(endless, around)
     if distance == F64.infinity() { return -distance }
 

@@ -12,6 +12,9 @@ import ./parts { End, Side, Tube, host, opposite }
 // pointing up, the angle grows toward the right of someone who's looking at the tube.
 pub type Bearing = Vec2<F64>
 
+// An allowance for the floats' rounding, so that it doesn't decide an exact tie.
+const rounding = 1e-9
+
 // The setback is measured along the tube, from the middle of the joint.
 pub data Contact { setback: F64, against: Tube }
 
@@ -112,7 +115,7 @@ pub fn Joint.contacts(self, bearings: [Bearing]) -> List<Contact> {
 fn Joint.setbacks(self, obstacle: Cylinder, outwards: [Vector]) -> List<F64?> {
   normal = @body.axis.cross(obstacle.axis)
   sine = cylinder.length_of(normal)
-  if sine < 1e-9 { return List.filled(outwards.size, none) }
+  if sine < rounding { return List.filled(outwards.size, none) }
 
   y_axis = normal / sine
   x_axis = obstacle.axis.cross(y_axis)
@@ -134,7 +137,8 @@ fn Joint.setbacks(self, obstacle: Cylinder, outwards: [Vector]) -> List<F64?> {
 
     // The circle stands for an endless tube, and the line is endless too.
     along = (offset + outwards[at] * radii[at] + @body.axis * setback).dot(obstacle.axis)
-    if 0.0 <= along <= obstacle.length and setback <= @body.length / 2.0 { setback } else { none }
+    is_on_obstacle = -rounding <= along <= obstacle.length + rounding
+    if is_on_obstacle and setback <= @body.length / 2.0 { setback } else { none }
   })
 }
 
@@ -147,6 +151,10 @@ fn Joint.touching_radius(
   spoke_length: F64,
   circle_radius: F64,
 ) -> F64 {
+  // Where a joint is square, the whole wall touches at once, and the outside is what could
+  // overhang.
+  if spoke_length < rounding { return @body.radius }
+
   inside = @body.radius - @wall
   if spoke.y == 0.0 {
     return if spoke.x > 0.0 { inside } else { @body.radius }

@@ -166,6 +166,9 @@ pub fn Half.first_touch(self, other: Rod, around: F64) -> (Vector, F64) {
     other.distance_from(@in_wall(outward, depth), @heading)
   })
 
+  // Where a joint is square, the whole wall touches at once, and that includes its outside.
+  outside = @in_wall(outward, 0.0)
+  if other.distance_from(outside, @heading) <= distance + 1e-10 { return (outside, distance) }
   (@in_wall(outward, depth), distance)
 }
 
@@ -224,6 +227,10 @@ fn distance_to_outline(place: Vec2<F64>, outline: [Point]) -> F64 {
 
 fn Half.length(self) -> F64 { (@body.to - @middle).length() }
 fn Half.circumference(self) -> F64 { tau * @body.radius }
+
+pub fn Half.quarters(self) -> List<F64> {
+  List.filled_by(4, at => @circumference() * F64(at) / 4.0)
+}
 
 fn Half.evenly_round(self) -> List<F64> {
   List.filled_by(211, at => @circumference() * F64(at) / 211.0)

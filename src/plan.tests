@@ -306,3 +306,27 @@ test "the base line is at the very bottom of a narrow notch" {
   frame.seat_tube.angle = 9.0 * 180.0 / 1002.0
   model.expect_frame_fits(frame, pieces(frame))
 }
+
+test "a rim that's flush with the end of its host is accepted, and one that's past it isn't" {
+  var frame = samples.square()
+  frame.tolerance = 0.4
+  diameter = each(Mm(21.8), 28.6)
+  frame.top_tube.tubing.diameter = diameter
+  past = each(Mm(0), 0.01)
+  below_top = diameter.div(2, :down) - past
+  if each(Tube.head_tube, :seat_tube) == :head_tube {
+    frame.top_tube.below_head_tube_top = below_top
+    frame.top_tube.below_seat_tube_top = below_top + 10
+  } else {
+    frame.top_tube.below_seat_tube_top = below_top
+    frame.seat_tube.length = 385 + below_top
+  }
+
+  expect faults.expect_right_verdict(frame) == if past == 0 { none } else { "overhang" }
+}
+
+test "a shell that's narrower than the seat tube is refused, even if it covers the bore" {
+  var frame = rough_road()
+  frame.shell.width = 28.56
+  expect faults.expect_right_verdict(frame) == "overhang"
+}
