@@ -54,3 +54,39 @@ test "a tube that its stock can't give is refused" with scenarios {
       == refusal(1, "seat_tube needs stock that's at least 525.153 long")
   })
 }
+
+test "every other refusal names the tube and its fault" with scenarios {
+  (piece, replacement, message) = each(
+    (`"shell", `, `"shell", "shell", `, "the order has shell more than once"),
+    (
+      `"head_tube", "seat_tube", "down_tube"`,
+      `"seat_tube", "down_tube", "head_tube"`,
+      "down_tube ends on head_tube, so it has to come later in the order",
+    ),
+    (`head_tube_top": 25`, `head_tube_top": 111`, "top_tube meets head_tube below down_tube"),
+    (
+      `seat_tube_top": 35`,
+      `seat_tube_top": 520`,
+      "shell runs into top_tube away from any joint of theirs",
+    ),
+    (
+      "20,\n      \"dropout\": 30",
+      `20, "dropout": 500`,
+      "the dimensions leave left_chainstay no length",
+    ),
+    (
+      `"length": 100`,
+      `"length": 10`,
+      "the cut would leave 0.000 of down_tube's front butt, and min_butt is 40.000",
+    ),
+    (
+      "130, \"wall\": 0.8 \},\n          \{ \"at\": \"front\", \"length\": 90",
+      "600",
+      "top_tube's rear butt would run into the cut at its thin end",
+    ),
+  )
+
+  with_tool(() => {
+    expect run_command("", input: road_json_with(piece, replacement)) == refusal(1, message)
+  })
+}

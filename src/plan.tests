@@ -285,6 +285,58 @@ test "a frame with mistyped dimensions is refused for a real fault, or else stil
   _ = faults.expect_right_verdict(frame)
 }
 
+// A dimension of the road frame, a value that can be made, and one that has the fault.
+table Limit         | good: Mm | bad: Mm | fault: Str {
+  dropped_top_tube  | 400      | 530     | "collision"
+  short_dropouts    | 30       | 0       | "collision"
+  raised_top_tube   | 25       | 0       | "overhang"
+  lowered_down_tube | 40       | 0       | "overhang"
+  spread_chainstays | 20       | 40      | "overhang"
+  spread_seatstays  | 6        | 10      | "too wide"
+  lowered_top_tube  | 100      | 120     | "tubes cross"
+  greater_min_butt  | 40       | 200     | "stock"
+}
+
+fn Limit.frame(self, value: Mm) -> Frame {
+  var frame = rough_road()
+  edit rear = frame.rear else panic("the road frame has stays")
+  match self {
+    :dropped_top_tube => frame.top_tube.below_seat_tube_top = value
+    :short_dropouts => {
+      rear.chainstays.dropout = value
+      rear.seatstays.dropout = value
+    }
+    :raised_top_tube | :lowered_top_tube => frame.top_tube.below_head_tube_top = value
+    :lowered_down_tube => frame.down_tube.above_head_tube_bottom = value
+    :spread_chainstays => rear.chainstays.offset = value
+    :spread_seatstays => rear.seatstays.offset = value
+    :greater_min_butt => {
+      frame.down_tube.tubing = samples.road().down_tube.tubing
+      frame.min_butt = value
+    }
+  }
+
+  frame
+}
+
+fn can_be_made(frame: Frame) -> Bool {
+  _ = pieces(frame) catch _ { return false }
+  true
+}
+
+test "each kind of refusal begins where the model says that it should" {
+  set_time_limit(300s)
+  limit = each(Limit.all)
+  var good = limit.good, bad = limit.bad
+  while (bad - good).abs() > 0.001 {
+    middle = (good + bad).div(2, :down)
+    if can_be_made(limit.frame(middle)) { good = middle } else { bad = middle }
+  }
+
+  expect faults.expect_right_verdict(limit.frame(good)) is none
+  expect faults.expect_right_verdict(limit.frame(bad)) == limit.fault
+}
+
 test "the marks are named for the way they face, however far a tube leans" {
   var frame = samples.square()
   frame.tolerance = 0.4
