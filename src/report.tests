@@ -1,4 +1,5 @@
 import ./samples
+import ./template { Point }
 
 // The setbacks at the marks are worked out by hand in joint.tests.
 test "a tube's lengths and coordinates are printed as they were worked out" {
@@ -44,4 +45,34 @@ test "a butted tube's instructions say where to saw the stock" {
     ("butt remaining, bottom", "114.847"),
     ("saw off stock, top", "109.847"),
   ]
+}
+
+fn read_point(line: Str) -> Point {
+  [around, height, ..] = line.words().list() else panic("a row has two numbers")
+  Point {
+    around: Mm.read(around) else panic("it's a number"),
+    height: Mm.read(height) else panic("it's a number"),
+    mark: Side.from_name(line.words().get(2) else ""),
+  }
+}
+
+test "every tube and every template reads back from the report, under its own name" {
+  pieces = plan.pieces(samples.road())
+  blocks = text(pieces).split_text("\n\n").list()
+  var templates = 0
+  for at, piece in pieces {
+    lines = blocks[1 + at].lines()
+    expect lines[0].starts_with("{piece.tube.name}, ")
+    expect lines[1..].map(line => (copy line[..26].trim(), copy line[26..])) == instructions(piece)
+
+    for (side, end) in [(piece.tube.start, piece.start), (piece.tube.finish, piece.finish)] {
+      some(miter) = end else continue
+      rows = blocks[1 + pieces.size + templates].lines()
+      expect rows[0] == "TEMPLATE for {piece.tube.name}, {side.name} end"
+      expect rows[2..].map(row => read_point(row)) == miter.template.points
+      templates += 1
+    }
+  }
+
+  expect templates == 9 and blocks.size == 1 + 9 + 9
 }

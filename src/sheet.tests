@@ -15,3 +15,33 @@ test "a template is drawn at full size, with the tube's end at the top" {
     """)
   expect drawn.contains("<tr><td>between cuts, top</td><td>459.250</td></tr>")
 }
+
+test "each tube's section has its whole cut list, and its own templates with every mark" {
+  pieces = plan.pieces(samples.road())
+  drawn = page(pieces).into_text()
+  sections = drawn.split_text("<section>").list()
+  expect sections.size == 1 + 9
+  for at, piece in pieces {
+    blocks = sections[1 + at].split_text("<svg").list()
+    expect blocks[0].contains("<h2>{piece.tube.name}, ")
+    for (label, value) in report.instructions(piece) {
+      expect blocks[0].contains("<td>{label}</td><td>{value}</td>")
+    }
+
+    var drawings = 0
+    for (side, end) in [(piece.tube.start, piece.start), (piece.tube.finish, piece.finish)] {
+      some(miter) = end else continue
+      drawings += 1
+      svg = blocks[drawings]
+      points = miter.template.points
+      expect svg.contains(">{piece.tube.name}, {side.name} end<")
+      expect svg.contains(points.map(point => " {point.around},{-point.height}").join(""))
+      for point in points[..points.size - 1] {
+        some(marked) = point.mark else continue
+        expect svg.contains("<text x=\"{point.around + 1}\" y=\"6\">{marked.name}<")
+      }
+    }
+
+    expect blocks.size == 1 + drawings
+  }
+}
