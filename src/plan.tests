@@ -93,6 +93,7 @@ data Design {
   seatstay_offset: Notch,
   seatstay_height: Notch,
   ranks: [Notch; 7],
+  is_rough: Bool,
 }
 
 fn notch(low: Mm, high: Mm, at: Notch) -> Mm { low + (high - low).div(10, :down) * at }
@@ -103,7 +104,7 @@ fn Design.tubing(self, low: Mm, high: Mm, which: Size) -> Tubing {
 
 fn Design.frame(self) -> Frame {
   var frame = samples.road()
-  frame.tolerance = 0.2
+  frame.tolerance = if @is_rough { 5 } else { 0.2 }
 
   // The hosts are long enough that no design overhangs them, so that every one gets compared.
   frame.shell.width = 73
@@ -140,6 +141,23 @@ fn Design.frame(self) -> Frame {
 test "frames of many shapes, put together in any order, fit the model" (design: Design) {
   set_time_limit(300s)
   frame = design.frame()
+  model.expect_frame_fits(frame, pieces(frame))
+}
+
+test "crowded joints have the model's lengths, however loose or tight the tolerance is" {
+  set_time_limit(300s)
+  var frame = samples.road()
+  frame.tolerance = each(Tolerance(10_000), 5, 0.005)
+  frame.top_tube.below_head_tube_top = 100
+  frame.top_tube.tubing = Tubing { diameter: 12, wall: 2 }
+  if edit frame.rear is some(rear) {
+    rear.chainstays.offset = 7
+    rear.seatstays.offset = 3
+  }
+
+  // The down tube goes last, so that it has to pass the sides of four narrower tubes.
+  frame.order = frame.order.sorted_by(tube => tube == :down_tube)
+  frame.down_tube.tubing.stock = none
   model.expect_frame_fits(frame, pieces(frame))
 }
 
@@ -191,7 +209,6 @@ test "any tube is cut safely from any stock, unless the model can't do that eith
 ) {
   set_time_limit(300s)
   var frame = design.frame()
-  frame.tolerance = 0.4
   purchase.apply(edit frame)
   expect faults.expect_right_verdict(frame) is none | some("stock")
 }
