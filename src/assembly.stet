@@ -23,11 +23,13 @@ pub spec fn is_before(order: [Tube], first: Tube, second: Tube) -> Bool {
 pub spec fn is_good_order(order: [Tube], tubes: [Tube]) -> Bool {
   (every tube: Tube { order.has(tube) == tubes.has(tube) })
     and (every at in 0..order.size { not order[..at].has(order[at]) })
-    and (every tube in order {
-      every end: End {
-        if host(tube, end) is some(hub) { is_before(order, hub, tube) }
-      }
-    })
+    and (every tube in order { follows_its_hosts(order, tube) })
+}
+
+spec fn follows_its_hosts(order: [Tube], tube: Tube) -> Bool {
+  every end: End {
+    if host(tube, end) is some(hub) { is_before(order, hub, tube) }
+  }
 }
 
 pub spec fn BadOrder.is_true_of(self, order: [Tube], tubes: [Tube]) -> Bool {
@@ -48,7 +50,14 @@ pub fn check_order(order: [Tube], tubes: [Tube]) {
     if not order.has(tube) { fail BadOrder.missing(tube) }
   }
 
+  // Without this step and the invariants below, the proof is only sometimes found.
+  prove every tube in tubes { order.has(tube) }
   for at, tube in order {
+    // Each tube so far is in the frame, is new, and follows its hosts.
+    invariant every i in 0..at {
+      tubes.has(order[i]) and not order[..i].has(order[i]) and follows_its_hosts(order, order[i])
+    }
+
     if not tubes.has(tube) { fail BadOrder.not_in_frame(tube) }
     if order[..at].has(tube) { fail BadOrder.repeated(tube) }
     for end in End.all {

@@ -83,11 +83,7 @@ fn survey(joint: Joint, spacing: F64) -> List<Sample> {
   claim if succeeds { are_on(result, joint) }
 
   var samples = probe(joint, [vec2(1.0, 0.0), vec2(0.0, 1.0), vec2(-1.0, 0.0), vec2(0.0, -1.0)])
-  for at, side in joint.marks() {
-    invariant are_on(samples, joint)
-
-    samples[at].mark = side
-  }
+  for at, side in joint.marks() { samples[at].mark = side }
 
   // The seam is here twice while there are gaps to fill, so that the last quarter has an end.
   samples.push(Sample { ..samples[0], around: tau * joint.radius() })
@@ -98,8 +94,6 @@ fn survey(joint: Joint, spacing: F64) -> List<Sample> {
     middles = probe(joint, bisect(samples, gaps))
     var halves = List<(Size, Size)>()
     for at, (left, right) in gaps {
-      invariant are_on(samples, joint)
-
       halves.extend([(left, samples.size), (samples.size, right)])
       samples.push(middles[at])
     }

@@ -15,26 +15,6 @@ proof fn halves_stay_near(
   require left[left.size - 1] == right[0]
   require stays_near(left, survey[..at + 1], slack), stays_near(right, survey[at..], slack)
   claim stays_near(left + right[1..], survey, slack)
-
-  prove every i in 1..left.size { line_stays_near(left[i - 1], left[i], survey, slack) } by {
-    near_a_stretch(left[i - 1], left[i], survey, 0, at + 1, slack)
-  }
-
-  prove every i in 1..right.size { line_stays_near(right[i - 1], right[i], survey, slack) } by {
-    near_a_stretch(right[i - 1], right[i], survey, at, survey.size, slack)
-  }
-}
-
-proof fn near_a_stretch(
-  from: Point,
-  to: Point,
-  survey: [Point],
-  low: Int,
-  high: Int,
-  slack: Coordinate,
-) {
-  require 0 <= low <= high <= survey.size, line_stays_near(from, to, survey[low..high], slack)
-  claim line_stays_near(from, to, survey, slack)
 }
 
 // How far along the line a point is, and how far to one side, both multiplied by the line's length.
@@ -66,7 +46,6 @@ proof fn straight_line_stays_near(survey: [Point], slack: Coordinate) {
     near_is_beside(survey[at], from, to, slack)
   }
 
-  prove is_beside(from, from, to, slack) and is_beside(to, from, to, slack)
   prove every place: Place {
     if place.is_between(from, to) { is_near_path(place, survey, slack) }
   } by {
@@ -83,6 +62,7 @@ proof fn place_is_near(place: Place, survey: [Point], slack: Coordinate) {
     spec start = Place { from: survey[0], to: survey[1], part: 0, whole: 1 }
     prove start.is_between(survey[0], survey[1]) and are_close(place, start, slack)
   } else {
+    // The survey starts short of the place, and doesn't end short of it.
     prove beyond(place.from, place) < 0 and beyond(place.to, place) >= 0
     comes_level(place, survey, 1, slack)
   }
@@ -103,18 +83,12 @@ proof fn no_farther_aside(x: Int, y: Int, dx: Int, dy: Int, limit: Int) {
   spec ahead = dx * x + dy * y
   claim if x * x + y * y <= limit { area * area <= limit * (dx * dx + dy * dy) }
 
+  // This is Pythagoras, with both sides multiplied by the line's length squared.
   prove area * area + ahead * ahead == (x * x + y * y) * (dx * dx + dy * dy)
   square_is_not_negative(ahead)
-  prove dx * dx + dy * dy >= 0
-  scaling_keeps_order(x * x + y * y, limit, dx * dx + dy * dy)
 }
 
 proof fn square_is_not_negative(n: Int) { claim n * n >= 0 }
-
-proof fn scaling_keeps_order(a: Int, b: Int, scale: Int) {
-  require scale >= 0
-  claim if a <= b { a * scale <= b * scale }
-}
 
 // How far a point is beyond the place, in the line's direction. Only the scale is arbitrary.
 spec fn beyond(point: Point, place: Place) -> Int {
@@ -133,9 +107,7 @@ proof fn comes_level(place: Place, survey: [Point], at: Int, slack: Coordinate) 
   if beyond(survey[at], place) < 0 {
     comes_level(place, survey, at + 1, slack)
   } else {
-    spec level = level_with(place, survey[at - 1], survey[at])
     level_is_close(place, survey[at - 1], survey[at], slack)
-    prove level.is_between(survey[at - 1], survey[at])
   }
 }
 
@@ -157,6 +129,8 @@ proof fn level_is_close(place: Place, from: Point, to: Point, slack: Coordinate)
   spec a = aside(from, place.from, place.to)
   spec b = aside(to, place.from, place.to)
   spec mix = a * (level.whole - level.part) + b * level.part
+
+  // The two places are level, and what's between them is a mix of the two points' distances aside.
   prove dx * x + dy * y == 0
   prove dy * x - dx * y == mix * place.whole
   mix_is_no_larger(
@@ -172,12 +146,6 @@ proof fn level_is_close(place: Place, from: Point, to: Point, slack: Coordinate)
 proof fn mix_is_no_larger(a: Int, b: Int, p: Int, q: Int, limit: Int) {
   require p >= 0, q >= 0, a * a <= limit, b * b <= limit
   claim (a * p + b * q) * (a * p + b * q) <= limit * (p + q) * (p + q)
-
-  prove (a - b) * (a - b) >= 0
-  prove 2 * a * b <= 2 * limit
-  prove a * b * (p * q) <= limit * (p * q)
-  prove a * a * (p * p) <= limit * (p * p)
-  prove b * b * (q * q) <= limit * (q * q)
 }
 
 proof fn square_to_the_line(
@@ -197,9 +165,5 @@ proof fn square_to_the_line(
 
   claim x * x + y * y <= limit * (v * w) * (v * w)
 
-  prove (x * x + y * y) * length
-    == (dx * x + dy * y) * (dx * x + dy * y) + (dy * x - dx * y) * (dy * x - dx * y)
-  prove (x * x + y * y) * length == mix * mix * (v * v)
   prove mix * mix * (v * v) <= limit * length * w * w * (v * v)
-  prove (x * x + y * y) * length <= limit * (v * w) * (v * w) * length
 }
