@@ -14,12 +14,13 @@
 
 ## Other rules
 - A tube may be as wide as the one that it ends on, but no wider. A seatstay's offset counts toward its width.
-- A tube is refused if any of its rim would pass the end of the tube that it ends on. The touching part of the wall is what counts, so the rest of the wall may overhang.
+- A tube is refused if any of its rim would pass the end of the tube that it ends on. The touching part of the wall is what counts, so the rest of the wall may overhang. Where a joint is square the whole wall touches, so its outside counts. A rim may be exactly flush with the end.
 - The top tube may not meet the head tube below the down tube.
 - Tubes may touch only at a joint that they share, and within the half of each that's nearer to it. For that test a square end counts as rounded, so a dropout needs a little more length than would just clear the other stay.
 - A later tube is cut to an earlier one's whole round shape, without regard to any notch in it.
 - Stock with two butts is trimmed to make the shorter one as long as it can be. Stock with one is trimmed at its thin end, unless the butt would then run into that end's cut. Stock with none is trimmed at its front, top or left end.
 - `min_butt` applies to square cuts too. A butt is thicker on the inside, and has no taper, so enter only its full-thickness length.
+- A pointed tip may come out blunt by up to the tolerance or 0.1 mm, whichever is less. The length from tip to tip is then that much shorter.
 - A template is as wide as the bare tube's circumference, with no allowance for the paper.
 - Only the first fault in a frame is reported.
 - Lengths go up to 10 m, diameters from 1 to 500 mm, and the tolerance down to 0.005 mm, since coordinates are in thousandths. Angles are between 0 and 180 degrees. An unknown field is refused.

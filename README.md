@@ -33,11 +33,23 @@ Wrap it printed side out, with the curve toward the end of the tube, and file st
 - For a tube with `stock`, it says how much to saw off each end to reach the tips.
 
 ## What's proved
-- The tubes that an end has to fit are exactly those of its joint that come earlier in the order. Of two tubes that end on the same one, just one gives way. Working out the shape of that cut is only tested.
-- Every template goes once round, never turns back, and closes exactly on its starting height.
-- An outline keeps every alignment mark, and passes within a given distance of every point that was surveyed on the cut. That this distance and the survey add up to your tolerance is only tested.
-- A plan has every tube in the order, and every butt in it has at least `min_butt` left. A tube's stock is refused only if no position along it would do. Both take the cuts' depths as traced, which is only tested.
-- Nothing is printed to cut by unless the whole plan was worked out.
+These hold of the plan that's printed, for any frame. They don't rule out a panic.
+
+- **The order.** It's refused exactly when it doesn't have each tube once, after those that it ends on, and the reason given is true. A plan has every tube in the order.
+- **Who fits whom.** Each end is traced against exactly the tubes of its joint that come earlier, and is never cut less deeply than was worked out for any of them. Of two tubes that end on the same one, just one gives way. Which tube ends on which, and how deep a cut each one needs, are only tested.
+- **Closing.** Every template goes once round, never turns back, and closes exactly on its starting height.
+- **The outline.** A cut is first surveyed at many points. The outline passes within half your tolerance of each, and no place on it is farther than that from the path through them. The cut's depth is the height of the highest one. That the survey lies on the true cut, closely enough to use only the other half, is only tested.
+- **The butts.** A tube lies within its stock, every butt has at least `min_butt` left, and none reaches the cut at the other end. `saw off stock` and `butt remaining` are the true figures, and no safe position would leave the shorter butt longer. Stock is refused only if no position along it is safe for the tube that's named. All this takes the tube's length and its cuts' depths as traced, which is only tested.
+- **All or nothing.** Nothing is printed to cut by unless the whole plan was worked out, and what's printed is that plan's report or page. A frame that can't be made exits with 1, and one that can exits with 0 only if it was all written.
 
 ## What's only tested
-The geometry, the tolerance, the marks and the lengths are compared with hand-worked joints, and with a separate model of solid rods on generated frames and orders. The refusals of tubes that collide or overhang, reading the file and both printed forms have example tests. The C code isn't proved, and runs in a sandbox. The size of each of its answers, and the order of the surveyed points, are checked on every call.
+A separate model of solid rods, in src/model.tests and src/faults.tests, is compared with generated frames, orders, stock and mistyped dimensions:
+
+- The outline and the true cut are each within the tolerance of the other. The model tries a few hundred places on each, and like the survey it could miss a sliver where two tubes only graze.
+- The marks, each end's wall, each cut's depth and every figure in the cut list agree with it.
+- A frame that's refused really has the fault that's named, and one that's accepted has none. Collisions, overhangs, widths and `min_butt` are also tried on both sides of a limit.
+
+Some joints are also worked out by hand. Reading the file, the messages and the layout of both printed forms have example tests, and nothing tests how a browser prints the page.
+
+## What's checked as it runs
+The C code isn't proved, and runs in a sandbox. The size of each of its answers, and the order of the surveyed points, are checked on every call.
