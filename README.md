@@ -36,7 +36,7 @@ Wrap it printed side out, with the curve toward the end of the tube, and file st
 These hold of the plan that's printed, for any frame. They don't rule out a panic.
 
 - **The order.** It's refused exactly when it doesn't have each tube once, after those that it ends on, and the reason given is true. A plan has every tube in the order.
-- **Who fits whom.** Each end is traced against exactly the tubes of its joint that come earlier, and is never cut less deeply than was worked out for any of them. Of two tubes that end on the same one, just one gives way. Which tube ends on which, and how deep a cut each one needs, are only tested.
+- **Who fits whom.** Each end is traced against exactly the tubes of its joint that come earlier. Of two tubes that end on the same one, just one gives way. Which tube ends on which, and the shape of the cut that's traced, are only tested.
 - **Closing.** Every template goes once round, never turns back, and closes exactly on its starting height.
 - **The outline.** A cut is first surveyed at many points. The outline passes within half your tolerance of each, and no place on it is farther than that from the path through them. The cut's depth is the height of the highest one. That the survey lies on the true cut, closely enough to use only the other half, is only tested.
 - **The butts.** A tube lies within its stock, every butt has at least `min_butt` left, and none reaches the cut at the other end. `saw off stock` and `butt remaining` are the true figures, and no safe position would leave the shorter butt longer. Stock is refused only if no position along it is safe for the tube that's named. All this takes the tube's length and its cuts' depths as traced, which is only tested.
