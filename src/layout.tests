@@ -77,3 +77,19 @@ test "a dropout has to keep its two stays apart, and leave them some length" {
     :left_chainstay
   )
 }
+
+test "a dropout need only be long enough for the stays' square ends to clear" {
+  // The stays are 65.6 degrees apart, with a sine of 0.9107 and a cosine of 0.4130. The chainstay's
+  // rim is the last to touch, and leaves the seatstay's side at (8 + 11.1 * 0.4130) / 0.9107.
+  dropout = each(Mm(13.81), 13.83, 17)
+  frame = road_with_rear(rear => {
+    rear.seatstays.dropout = dropout
+    rear.chainstays.dropout = dropout
+  })
+
+  if dropout > 13.82 {
+    expect Layout.of(frame) succeeds
+  } else {
+    expect Layout.of(frame) fails :collision(:left_chainstay, :left_seatstay)
+  }
+}
