@@ -1,25 +1,44 @@
+import ./model { Rod }
+
+// Whole numbers, so that tubes are often parallel, square to each other or in one plane.
 type Coordinate = Int where -5 <= it <= 5
+type Radius = Int where 1 <= it <= 4
 data Corner { x: Coordinate, y: Coordinate, z: Coordinate }
+data Shape { from: Corner, to: Corner, radius: Radius }
 
 fn Corner.vector(self) -> Vector { vec3(F64(@x), F64(@y), F64(@z)) }
 
-// Tries 41 points of each line, so it's too large by at most an 80th of their lengths.
-fn sampled_distance(a: Cylinder, b: Cylinder) -> F64 {
-  var least = F64.infinity()
-  for i in 0..=40 {
-    for j in 0..=40 {
-      gap = a.at(a.length * F64(i) / 40.0) - b.at(b.length * F64(j) / 40.0)
-      least = min(least, gap.length())
-    }
-  }
-
-  least
+fn Shape.cylinder(self) -> Cylinder? {
+  Cylinder.between(@from.vector(), @to.vector(), F64(@radius))
 }
 
-test "tubes collide when their center lines are closer than their radii" (corners: [Corner; 4]) {
-  a = Cylinder.between(corners[0].vector(), corners[1].vector(), 0.0) else return
-  b = Cylinder.between(corners[2].vector(), corners[3].vector(), 0.0) else return
-  distance = sampled_distance(a, b)
-  expect Cylinder { ..a, radius: distance + 1e-9 }.collides_with(b)
-  expect not Cylinder { ..a, radius: distance - (a.length + b.length) / 80.0 }.collides_with(b)
+fn Cylinder.moved(self, by: Vector) -> Cylinder { Cylinder { ..self, start: @start + by } }
+fn Cylinder.rod(self) -> Rod { Rod { from: @start, to: @at(@length), radius: @radius } }
+
+fn gap(a: Cylinder, b: Cylinder) -> F64 { a.rod().gap_to(b.rod()) }
+
+// The model's search can be out by this much.
+const doubt = 0.0005
+
+test "tubes collide when their solids overlap" (first: Shape, second: Shape) {
+  a = first.cylinder() else return
+  b = second.cylinder() else return
+  expect if a.collides_with(b) { gap(a, b) < doubt } else { gap(a, b) > -doubt }
+}
+
+test "tubes that are drawn apart stop colliding just as their solids part" (
+  first: Shape,
+  second: Shape,
+  away: Corner,
+) {
+  a = first.cylinder() else return
+  b = second.cylinder() else return
+  var near = a.at(a.length / 2.0) - b.at(b.length / 2.0)
+  var far = near + (away.vector().normalize() else a.axis) * 30.0
+  for _ in 0..30 {
+    middle = (near + far) / 2.0
+    if a.collides_with(b.moved(middle)) { near = middle } else { far = middle }
+  }
+
+  expect gap(a, b.moved(near)).abs() < doubt
 }

@@ -51,7 +51,10 @@ fn clearance(frame: Frame, tube: Tube, other: Tube) -> F64 {
       distance_to_center_line(own.from + own.direction() * place, theirs)
     })
 
-    least = min(least, distance - own.radius - theirs.radius)
+    // The search of space is slow, and isn't needed if the center lines are well apart.
+    at_least = distance - own.radius - theirs.radius
+    half = Rod { ..own, from: [own.from, own.to][at], to: (own.from + own.to) / 2.0 }
+    least = min(least, if at_least > 1.0 { at_least } else { 2.0 * half.gap_to(theirs) })
   }
 
   least

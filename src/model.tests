@@ -158,6 +158,28 @@ pub fn bottom_near(start: F64, stride: F64, height: fn(F64) -> F64) -> (F64, F64
   best
 }
 
+// How far a point is beyond the rod's side or its flat ends. It's negative inside.
+fn Rod.outside_by(self, point: Vector, axis: Vector) -> F64 {
+  past_ends = max((@from - point).dot(axis), (point - @to).dot(axis))
+  max(past_ends, (point - @from).cross(axis).length() - @radius)
+}
+
+// Searches space for the point that comes nearest to being inside both rods. Returns how far
+// outside one of them it still is, which is negative if they overlap.
+pub fn Rod.gap_to(self, other: Rod) -> F64 {
+  (axis, other_axis) = (@direction(), other.direction())
+  across = axis.cross(vec3(1.0, 2.0.sqrt(), tau)).normalize() else panic("no rod points that way")
+  half_length = (@to - @from).length() / 2.0
+  bottom_near(half_length, half_length, along => {
+    bottom_near(0.0, @radius, x => {
+      bottom_near(0.0, @radius, y => {
+        point = @from + axis * along + across * x + axis.cross(across) * y
+        max(@outside_by(point, axis), other.outside_by(point, other_axis))
+      }).1
+    }).1
+  }).1
+}
+
 // Returns the place in the wall, level with the tube's middle, that's first to run into the rod,
 // and how far it gets.
 pub fn Half.first_touch(self, other: Rod, around: F64) -> (Vector, F64) {
