@@ -16,7 +16,7 @@
 - A tube may be as wide as the one that it ends on, but no wider. A seatstay's offset counts toward its width.
 - A tube is refused if any of its rim would pass the end of the tube that it ends on. The touching part of the wall is what counts, so the rest of the wall may overhang. Where a joint is square the whole wall touches, so its outside counts. A rim may be exactly flush with the end.
 - The top tube may not meet the head tube below the down tube.
-- Tubes may touch only at a joint that they share, and within the half of each that's nearer to it. For that test a square end counts as rounded, so a dropout needs a little more length than would just clear the other stay.
+- Tubes may touch only at a joint that they share, and within the half of each that's nearer to it. For that test a tube is solid, and runs to the middle of each joint.
 - A later tube is cut to an earlier one's whole round shape, without regard to any notch in it.
 - Stock with two butts is trimmed to make the shorter one as long as it can be. Stock with one is trimmed at its thin end, unless the butt would then run into that end's cut. Stock with none is trimmed at its front, top or left end.
 - `min_butt` applies to square cuts too. A butt is thicker on the inside, and has no taper, so enter only its full-thickness length.

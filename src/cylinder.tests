@@ -42,3 +42,16 @@ test "tubes that are drawn apart stop colliding just as their solids part" (
 
   expect gap(a, b.moved(near)).abs() < doubt
 }
+
+test "tubes that only just touch collide, side to side or end to end" {
+  a = Cylinder { start: vec3(0.1, 0.2, 0.3), axis: vec3(0.6, 0.0, 0.8), length: 10.0, radius: 1.1 }
+  space = each(0.0, 0.001)
+  b = each(
+    a.moved(leftward * (2.2 + space)),
+    a.moved(a.axis * (10.0 + space)),
+    Cylinder { ..a.moved(a.axis * 5.0 + leftward * (2.2 + space)), axis: vec3(0.8, 0.0, -0.6) },
+    Cylinder { ..a.moved(a.axis * 5.0 + leftward * (1.1 + space)), axis: leftward },
+  )
+
+  expect a.collides_with(b) == (space == 0.0) and b.collides_with(a) == (space == 0.0)
+}

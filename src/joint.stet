@@ -3,7 +3,7 @@
 // The cut goes straight through the wall, as a file held square to the tube makes it. So it's set
 // by whichever part of the wall would touch first: the outside, the inside or somewhere between.
 import vectors { Vec2, vec2 }
-import ./cylinder { Cylinder, Vector, leftward }
+import ./cylinder { Cylinder, Vector, leftward, rounding }
 import ./layout { Layout }
 import ./libm { Libm }
 import ./parts { End, Side, Tube, host, opposite }
@@ -11,9 +11,6 @@ import ./parts { End, Side, Tube, host, opposite }
 // A direction out from the tube's center line, of length 1. The seam is at (1, 0). With the end
 // pointing up, the angle grows toward the right of someone who's looking at the tube.
 pub type Bearing = Vec2<F64>
-
-// An allowance for the floats' rounding, so that it doesn't decide an exact tie.
-const rounding = 1e-9
 
 // The setback is measured along the tube, from the middle of the joint.
 pub data Contact { setback: F64, against: Tube }

@@ -1,6 +1,6 @@
 // Solves the frame's geometry: where each tube's center line starts and finishes.
 import vectors { vec3 }
-import ./cylinder { Cylinder, Vector, leftward }
+import ./cylinder { Cylinder, Vector, leftward, rounding }
 import ./frame { Frame, Rear, Upright }
 import ./libm
 import ./parts { End, Tube, host }
@@ -46,9 +46,7 @@ fn Layout.check_width(self, tube: Tube, end: End) {
   own = @cylinder(tube).seen_from(end)
   around = @cylinder(hub)
   off_center = cylinder.length_of((own.start - around.start).cross(around.axis))
-
-  // The allowance is for the floats' rounding, so that tubes of equal width pass.
-  if off_center + own.radius > around.radius + 1e-9 { fail BadGeometry.too_wide(tube, hub) }
+  if off_center + own.radius > around.radius + rounding { fail BadGeometry.too_wide(tube, hub) }
 }
 
 // Each half of a tube may touch only the tubes of the joint at that end, and those that end on it.
