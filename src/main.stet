@@ -40,11 +40,17 @@ fn main() -> u8 {
       and (printed == report.text(made).bytes or printed == sheet.page(made).into_text().bytes)
   }
 
-  // A script can trust the exit code.
-  claim if plan.pieces failed _ { result == cannot_be_made }
-  claim if result == 0 {
-    after plan.pieces(_) returned _ { io.write_stdout returned _ }
-  }
+  // A script can trust the exit code. These are README.md's numbers, so that a slip in one of the
+  // constants above doesn't change the claim too.
+  claim if plan.pieces failed _ { result == 1 }
+  claim if frame.read failed _ { result == 2 }
+  claim if io.write_stdout failed _ { result == 3 }
+  claim if io.write_stdout returned _ { result == 0 }
+  claim if result == 0 { io.write_stdout returned _ or cli.read failed _ }  // It fails for --help.
+
+  // It never gives up on a frame that was read, or on a plan that was made.
+  claim after frame.read(_) returned _ { plan.pieces called }
+  claim after plan.pieces(_) returned _ { io.write_stdout called }
 
   options = cli.read<Options>("miter") catch e { return cli.report(e) }
   source = io.reader_or_stdin(options.file?.path()).read_all() catch e {
