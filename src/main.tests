@@ -55,6 +55,26 @@ test "a tube that its stock can't give is refused" with scenarios {
   })
 }
 
+test "min_butt is 40 if it's left out" with scenarios {
+  unstated = road_json_with(`"min_butt": 40,`, "").replace(`"length": 120`, `"length": 45`)
+  with_tool(() => {
+    expect run_command("", input: unstated)
+      == refusal(1, "the cut would leave 39.847 of seat_tube's bottom butt, and min_butt is 40.000")
+  })
+}
+
+test "without a rear, just the main triangle is made, and the order may have no stays"
+    with scenarios {
+  (front, _) = road_json.cut_text(",\n  \"rear\"")
+  stays = ",\n    " + `"left_chainstay", "right_chainstay", "left_seatstay", "right_seatstay"`
+  with_tool(() => {
+    printed = run_command("", input: front.replace(stays, "") + "\}")
+    expect printed.exit_code == 0 and printed.stdout.count("TEMPLATE") == 5
+    expect run_command("", input: front + "\}")
+      == refusal(1, "the order has left_chainstay, but the frame doesn't")
+  })
+}
+
 test "every other refusal names the tube and its fault" with scenarios {
   (piece, replacement, message) = each(
     (`"shell", `, `"shell", "shell", `, "the order has shell more than once"),

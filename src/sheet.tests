@@ -8,12 +8,19 @@ test "a template is drawn at full size, with the tube's end at the top" {
   expect drawn.contains("""
     <svg width="103.903mm" height="41.039mm" viewBox="-2.000 -19.039 103.903 41.039">
     <polygon points="0,20.000 0.000,0.000 24.976,-9.800 49.951,-17.039 74.927,-9.800 99.903,0.000 99.903,20.000"/>
+    <line class="base" x1="0" y1="0" x2="99.903" y2="0"/>
     """)
   expect drawn.contains("""
     <line x1="24.976" y1="-9.800" x2="24.976" y2="12"/>
     <text x="25.976" y="6">left</text>
     """)
   expect drawn.contains("<tr><td>between cuts, top</td><td>459.250</td></tr>")
+}
+
+test "the bar for checking the printer is as long as the page says, borders and all" {
+  drawn = page([]).into_text()
+  expect drawn.contains("the bar below is 100 mm long") and drawn.contains(`<div class="scale">`)
+  expect drawn.contains(".scale \{ box-sizing: border-box; width: 100mm;")
 }
 
 test "each tube's section has its whole cut list, and its own templates with every mark" {
