@@ -37,10 +37,10 @@ These hold of the plan that's printed, for any frame. They don't rule out a pani
 
 - **The order.** It's refused exactly when it doesn't have each tube once, after those that it ends on, and the reason given is true. A plan has every tube in the order.
 - **Who fits whom.** Each end is traced against exactly the tubes of its joint that come earlier. Of two tubes that end on the same one, just one gives way. Which tube ends on which, and the shape of the cut that's traced, are only tested.
-- **Closing.** Every template goes once round, never turns back, and closes exactly on its starting height.
+- **Closing.** Every template runs from one edge of its paper to the other, never turns back, and closes exactly on its starting height. That the paper is as wide as the tube's circumference is only tested.
 - **The outline.** A cut is first surveyed at many points. The outline passes within half your tolerance of each, and no place on it is farther than that from the path through them. The cut's depth is the height of the highest one. That the survey lies on the true cut, closely enough to use only the other half, is only tested.
-- **The butts.** A tube lies within its stock, every butt has at least `min_butt` left, and none reaches the cut at the other end. `saw off stock` and `butt remaining` are the true figures, and no safe position would leave the shorter butt longer. Stock is refused only if no position along it is safe for the tube that's named. All this takes the tube's length and its cuts' depths as traced, which is only tested.
-- **All or nothing.** Nothing is printed to cut by unless the whole plan was worked out, and what's printed is that plan's report or page. A frame that can't be made exits with 1, and one that can exits with 0 only if it was all written.
+- **The butts.** A tube lies within its stock, every butt has at least `min_butt` left, and none reaches the cut at the other end. `saw off stock` and `butt remaining` are the true figures, and no safe position would leave the shorter butt longer. Stock is refused only if no position along it is safe for the tube that's named. Finding the tube's stock, its length and the depth of each end's cut is only tested.
+- **All or nothing.** Nothing is printed to cut by unless the whole plan was worked out, and what's printed is that plan's report or page. A file that isn't a frame exits with 2, and a frame that's refused with 1. Any other exits with 0 if it was all written, and 3 if it wasn't. That a frame's geometry is rightly refused is only tested.
 
 ## What's only tested
 A separate model of solid rods, in src/model.tests and src/faults.tests, is compared with generated frames, orders, stock and mistyped dimensions:
