@@ -32,6 +32,8 @@ Wrap it printed side out, with the curve toward the end of the tube, and file st
 - The cut list gives the distance between the two base lines, and between the two cuts along each mark.
 - For a tube with `stock`, it says how much to saw off each end to reach the tips.
 
+A later tube is cut to fit an earlier one's unfiled shape. So where three tubes meet, a small groove can be left at the edge of the earlier cut, whatever the tolerance. It's about 1 mm if the walls are 2 mm thick.
+
 ## What's proved
 These hold of the plan that's printed, for any frame. They don't rule out a panic.
 
