@@ -1,8 +1,9 @@
 // A tube's place in the frame. The origin is the middle of the shell, and x is forward, y is to the
 // rider's left and z is up.
-import vectors { Vec3, vec3 }
+import vectors { Vec3, vec2, vec3 }
 import ./libm
 import ./parts { End }
+import ./section { Bearing, Section }
 
 pub type Vector = Vec3<F64>
 
@@ -11,16 +12,17 @@ pub const leftward: Vector = vec3(0.0, 1.0, 0.0)
 // An allowance for the floats' rounding, so that it doesn't decide an exact tie.
 pub const rounding = 1e-9
 
-// The tube before it's mitered, from the middle of one joint to the middle of the other.
-pub data Cylinder { start: Vector, axis: Vector, length: F64, radius: F64 }
+// The tube before it's mitered, from the middle of one joint to the middle of the other, or a
+// part of that.
+pub data Cylinder { start: Vector, axis: Vector, length: F64, section: Section }
 
 pub fn length_of(arrow: Vector) -> F64 { libm.sqrt(arrow.length_squared()) }
 
 // Returns none if the two ends are too close together to give a direction.
-pub fn Cylinder.between(start: Vector, finish: Vector, radius: F64) -> Cylinder? {
+pub fn Cylinder.between(start: Vector, finish: Vector, section: Section) -> Cylinder? {
   length = length_of(finish - start)
   if length < 0.0005 { return none }
-  Cylinder { start, axis: (finish - start) / length, length, radius }
+  Cylinder { start, axis: (finish - start) / length, length, section }
 }
 
 pub fn Cylinder.at(self, distance: F64) -> Vector { @start + @axis * distance }
@@ -37,27 +39,36 @@ pub fn Cylinder.first_half(self) -> Cylinder { Cylinder { ..self, length: @lengt
 
 fn Cylinder.middle(self) -> Vector { @at(@length / 2.0) }
 
+// An oval's tall axis is square to the tube, and faces neither left nor right.
+fn Cylinder.tall_axis(self) -> Vector { square_to_both(@axis, leftward) }
+fn Cylinder.wide_axis(self) -> Vector { @tall_axis().cross(@axis) }
+
+// The direction has to be square to the tube.
+fn Cylinder.bearing(self, direction: Vector) -> Bearing {
+  vec2(direction.dot(@tall_axis()), direction.dot(@wide_axis()))
+}
+
 // Whether the two solids touch or overlap. Their ends are flat.
 //
 // A plane that's parallel to both center lines cuts each tube in a rectangle. As the plane moves
 // through them, the rectangles' overlap rises to a single peak, so a search by thirds finds it.
 pub fn Cylinder.collides_with(self, other: Cylinder) -> Bool {
   normal = square_to_both(@axis, other.axis)
-  their_level = (other.start - @start).dot(normal)
-  var low = max(-@radius, their_level - other.radius)
-  var high = min(@radius, their_level + other.radius)
+  (ours, theirs) = (@sliced(normal), other.sliced(normal))
+  var low = max(ours.level - ours.reach, theirs.level - theirs.reach)
+  var high = min(ours.level + ours.reach, theirs.level + theirs.reach)
   if low > high + rounding { return false }
 
   while high - low > rounding {
     third = (high - low) / 3.0
-    if @overlap_at(other, normal, low + third) < @overlap_at(other, normal, high - third) {
+    if ours.overlap_at(theirs, low + third) < ours.overlap_at(theirs, high - third) {
       low += third
     } else {
       high -= third
     }
   }
 
-  @overlap_at(other, normal, low) >= -rounding
+  ours.overlap_at(theirs, low) >= -rounding
 }
 
 // If the two are parallel, any direction across them will do.
@@ -69,23 +80,58 @@ fn square_to_both(a: Vector, b: Vector) -> Vector {
   across / across.length()
 }
 
-// How far the tubes' rectangles overlap, in the plane that's `level` from this one's center line.
-// If they're apart it's negative, and the gap shows from along one of their sides.
-fn Cylinder.overlap_at(self, other: Cylinder, normal: Vector, level: F64) -> F64 {
-  apart = other.middle() - @middle()
+data Rectangle { middle: Vector, along: Vector, across: Vector, half_length: F64, half_width: F64 }
+
+// A tube, as it's cut by parallel planes. Each plane's level is its distance from the origin.
+data Sliced {
+  widest: Rectangle,  // It's in the plane through the center line.
+  level: F64,         // That plane's.
+  reach: F64,         // How far from there a plane only grazes the tube.
+  to_edge: Vector,    // From the center line to where it grazes. For an oval, that can be aslant.
+}
+
+fn Cylinder.sliced(self, normal: Vector) -> Sliced {
+  bearing = @bearing(normal)
+  reach = @section.reach(bearing)
+  edge = @section.place(bearing)
+  Sliced {
+    widest: Rectangle {
+      middle: @middle(),
+      along: @axis,
+      across: @axis.cross(normal),
+      half_length: @length / 2.0,
+      half_width: @section.half_tall * @section.half_wide / reach,
+    },
+    level: @middle().dot(normal),
+    reach,
+    to_edge: @tall_axis() * edge.x + @wide_axis() * edge.y,
+  }
+}
+
+fn Sliced.at(self, level: F64) -> Rectangle {
+  part = (level - @level) / @reach
+  Rectangle {
+    ..@widest,
+    middle: @widest.middle + @to_edge * part,
+    // A plane that only grazes the tube may be a rounding outside it.
+    half_width: @widest.half_width * max(1.0 - part.powi(2), 0.0).sqrt(),
+  }
+}
+
+// How far the tubes' rectangles overlap in one plane. If they're apart it's negative, and the gap
+// shows from along one of their sides.
+fn Sliced.overlap_at(self, other: Sliced, level: F64) -> F64 {
+  (ours, theirs) = (@at(level), other.at(level))
+  apart = theirs.middle - ours.middle
   var least = F64.infinity()
-  for side in [@axis, @axis.cross(normal), other.axis, other.axis.cross(normal)] {
-    ours = @reach(normal, level, side)
-    theirs = other.reach(normal, level - apart.dot(normal), side)
-    least = min(least, ours + theirs - apart.dot(side).abs())
+  for side in [ours.along, ours.across, theirs.along, theirs.across] {
+    least = min(least, ours.reach(side) + theirs.reach(side) - apart.dot(side).abs())
   }
 
   least
 }
 
-// How far the tube's rectangle in that plane reaches from its middle, in one direction.
-fn Cylinder.reach(self, normal: Vector, level: F64, direction: Vector) -> F64 {
-  // A plane that only grazes the tube may be a rounding outside it.
-  half_width = max(@radius.powi(2) - level.powi(2), 0.0).sqrt()
-  @length / 2.0 * @axis.dot(direction).abs() + half_width * @axis.cross(normal).dot(direction).abs()
+// How far the rectangle reaches from its middle, in one direction.
+fn Rectangle.reach(self, direction: Vector) -> F64 {
+  @half_length * @along.dot(direction).abs() + @half_width * @across.dot(direction).abs()
 }

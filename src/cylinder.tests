@@ -4,16 +4,20 @@ import ./model { Rod }
 type Coordinate = Int where -5 <= it <= 5
 type Radius = Int where 1 <= it <= 4
 data Corner { x: Coordinate, y: Coordinate, z: Coordinate }
-data Shape { from: Corner, to: Corner, radius: Radius }
+data Shape { from: Corner, to: Corner, radius: Radius, oval_half_wide: Radius? }
 
 fn Corner.vector(self) -> Vector { vec3(F64(@x), F64(@y), F64(@z)) }
 
 fn Shape.cylinder(self) -> Cylinder? {
-  Cylinder.between(@from.vector(), @to.vector(), F64(@radius))
+  section = Section { half_tall: F64(@radius), half_wide: F64(@oval_half_wide else @radius) }
+  Cylinder.between(@from.vector(), @to.vector(), section)
 }
 
 fn Cylinder.moved(self, by: Vector) -> Cylinder { Cylinder { ..self, start: @start + by } }
-fn Cylinder.rod(self) -> Rod { Rod { from: @start, to: @at(@length), radius: @radius } }
+
+fn Cylinder.rod(self) -> Rod {
+  Rod { from: @start, to: @at(@length), radii: vec2(@section.half_tall, @section.half_wide) }
+}
 
 fn gap(a: Cylinder, b: Cylinder) -> F64 { a.rod().gap_to(b.rod()) }
 
@@ -44,7 +48,13 @@ test "tubes that are drawn apart stop colliding just as their solids part" (
 }
 
 test "tubes that only just touch collide, side to side or end to end" {
-  a = Cylinder { start: vec3(0.1, 0.2, 0.3), axis: vec3(0.6, 0.0, 0.8), length: 10.0, radius: 1.1 }
+  a = Cylinder {
+    start: vec3(0.1, 0.2, 0.3),
+    axis: vec3(0.6, 0.0, 0.8),
+    length: 10.0,
+    section: Section.round(1.1),
+  }
+
   space = each(0.0, 0.001)
   b = each(
     a.moved(leftward * (2.2 + space)),
@@ -54,4 +64,13 @@ test "tubes that only just touch collide, side to side or end to end" {
   )
 
   expect a.collides_with(b) == (space == 0.0) and b.collides_with(a) == (space == 0.0)
+}
+
+test "an oval reaches half its height toward a tube above it, and half its width toward one beside it" {
+  section = Section { half_tall: 15.0, half_wide: 8.5 }
+  oval = Cylinder { start: vec3(0.1, 0.2, 0.3), axis: vec3(0.6, 0.0, 0.8), length: 10.0, section }
+  space = each(0.0, 0.001)
+  apart = each(vec3(-0.8, 0.0, 0.6) * (17.0 + space), leftward * (10.5 + space))
+  round = Cylinder { ..oval.moved(apart), section: Section.round(2.0) }
+  expect oval.collides_with(round) == (space == 0.0) and round.collides_with(oval) == (space == 0.0)
 }

@@ -26,7 +26,7 @@ fn top_tube_above_down_tube(frame: Frame) -> F64 {
 
 fn width_to_spare(frame: Frame, tube: Tube, hub: Tube) -> F64 {
   offset = if tube is :left_seatstay | :right_seatstay { rod(frame, tube).to.y.abs() } else { 0.0 }
-  rod(frame, hub).radius - rod(frame, tube).radius - offset
+  rod(frame, hub).radii.x - rod(frame, tube).radii.x - offset
 }
 
 fn distance_to_center_line(point: Vector, other: Rod) -> F64 {
@@ -52,7 +52,7 @@ fn clearance(frame: Frame, tube: Tube, other: Tube) -> F64 {
     })
 
     // The search of space is slow, and isn't needed if the center lines are well apart.
-    at_least = distance - own.radius - theirs.radius
+    at_least = distance - own.greater_radius() - theirs.greater_radius()
     half = Rod { ..own, from: [own.from, own.to][at], to: (own.from + own.to) / 2.0 }
     least = min(least, if at_least > 1.0 { at_least } else { 2.0 * half.gap_to(theirs) })
   }

@@ -56,7 +56,7 @@ pub fn Joint.new(layout: Layout, tube: Tube, end: End, wall: F64, earlier: [Tube
   }
 }
 
-pub fn Joint.radius(self) -> F64 { @body.radius }
+pub fn Joint.radius(self) -> F64 { @body.section.half_wide }
 
 // The direction of the bearing (0, 1).
 fn Joint.quarter_turn(self) -> Vector { @seam.cross(@body.axis) }
@@ -122,11 +122,11 @@ fn Joint.setbacks(self, obstacle: Cylinder, outwards: [Vector]) -> List<F64?> {
 
   spoke_lengths = libm.lengths(spokes)
   radii = List.filled_by(spokes.size, at => {
-    @touching_radius(center, spokes[at], spoke_lengths[at], obstacle.radius)
+    @touching_radius(center, spokes[at], spoke_lengths[at], obstacle.section.half_wide)
   })
 
   rim = List.filled_by(spokes.size, at => center + spokes[at] * radii[at])
-  half_chords = Libm.sqrt(rim.map(point => obstacle.radius.powi(2) - point.y.powi(2)))
+  half_chords = Libm.sqrt(rim.map(point => obstacle.section.half_wide.powi(2) - point.y.powi(2)))
 
   List.filled_by(spokes.size, at => {
     if half_chords[at].is_nan() { return none }
@@ -150,13 +150,13 @@ fn Joint.touching_radius(
 ) -> F64 {
   // Where a joint is square, the whole wall touches at once, and the outside is what could
   // overhang.
-  if spoke_length < rounding { return @body.radius }
+  if spoke_length < rounding { return @radius() }
 
-  inside = @body.radius - @wall
+  inside = @radius() - @wall
   if spoke.y == 0.0 {
-    return if spoke.x > 0.0 { inside } else { @body.radius }
+    return if spoke.x > 0.0 { inside } else { @radius() }
   }
 
   tangent_y = -circle_radius * spoke.y.sign() * spoke.x / spoke_length
-  ((tangent_y - center.y) / spoke.y).clamp(inside, @body.radius)
+  ((tangent_y - center.y) / spoke.y).clamp(inside, @radius())
 }

@@ -4,6 +4,7 @@ import ./cylinder { Cylinder, Vector, leftward, rounding }
 import ./frame { Frame, Rear, Upright }
 import ./libm
 import ./parts { End, Tube, host }
+import ./section { Section }
 
 pub type Layout { cylinders: Map<Tube, Cylinder> }
 
@@ -46,7 +47,9 @@ fn Layout.check_width(self, tube: Tube, end: End) {
   own = @cylinder(tube).seen_from(end)
   around = @cylinder(hub)
   off_center = cylinder.length_of((own.start - around.start).cross(around.axis))
-  if off_center + own.radius > around.radius + rounding { fail BadGeometry.too_wide(tube, hub) }
+  if off_center + own.section.half_wide > around.section.half_wide + rounding {
+    fail BadGeometry.too_wide(tube, hub)
+  }
 }
 
 // Each half of a tube may touch only the tubes of the joint at that end, and those that end on it.
@@ -114,8 +117,8 @@ fn Layout.place(
   finish: Vector,
   gap: F64 = 0.0,
 ) {
-  radius = F64(frame.tubing(tube).diameter) / 2.0
-  line = Cylinder.between(start, finish, radius) else fail BadGeometry.no_length(tube)
+  section = Section.round(F64(frame.tubing(tube).diameter) / 2.0)
+  line = Cylinder.between(start, finish, section) else fail BadGeometry.no_length(tube)
   if gap >= line.length { fail BadGeometry.no_length(tube) }
   @cylinders[tube] = Cylinder { ..line, start: line.at(gap), length: line.length - gap }
 }

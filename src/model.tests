@@ -12,9 +12,25 @@ import ./tracing { Miter }
 
 pub type Vector = Vec3<F64>
 
-pub data Rod { from: Vector, to: Vector, radius: F64 }
+// Its radii are half of how tall it is and half of how wide.
+pub data Rod { from: Vector, to: Vector, radii: Vec2<F64> }
 
 pub fn Rod.direction(self) -> Vector { (@to - @from) / (@to - @from).length() }
+pub fn Rod.greater_radius(self) -> F64 { max(@radii.x, @radii.y) }
+
+// The directions along the rod, across its height and across its width.
+data Axes { along: Vector, tall: Vector, wide: Vector }
+
+fn Rod.axes(self) -> Axes {
+  along = @direction()
+  tall = vec3(-along.z, 0.0, along.x).normalize() else vec3(0.0, 0.0, 1.0)
+  Axes { along, tall, wide: along.cross(tall) }
+}
+
+// An arrow as it's seen from the rod's end, on a scale that puts the rod's outside at 1.
+fn Rod.seen_end_on(self, arrow: Vector, axes: Axes) -> Vec2<F64> {
+  vec2(arrow.dot(axes.tall) / @radii.x, arrow.dot(axes.wide) / @radii.y)
+}
 
 fn leaning_back(degrees: F64) -> Vector {
   vec3((180.0 - degrees).to_radians().cos(), 0.0, degrees.to_radians().sin())
@@ -77,7 +93,8 @@ pub fn rod(frame: Frame, tube: Tube) -> Rod {
     else => stay(frame, tube, seat_top, seat)
   }
 
-  Rod { from, to, radius: F64(tubing(frame, tube).diameter) / 2.0 }
+  radius = F64(tubing(frame, tube).diameter) / 2.0
+  Rod { from, to, radii: vec2(radius, radius) }
 }
 
 fn stay(frame: Frame, tube: Tube, seat_top: Vector, seat: Vector) -> (Vector, Vector) {
@@ -97,12 +114,12 @@ fn stay(frame: Frame, tube: Tube, seat_top: Vector, seat: Vector) -> (Vector, Ve
 }
 
 // How far a point can move in a straight line before it's inside the rod.
-fn Rod.distance_from(self, point: Vector, heading: Vector) -> F64 {
-  axis = @direction()
-  place = (point - @from).cross(axis)
-  drift = heading.cross(axis)
-  (a, b, c) = (drift.dot(drift), place.dot(drift), place.dot(place) - @radius * @radius)
-  if a < 1e-18 or b * b < a * c { return F64.infinity() }
+fn Rod.distance_from(self, point: Vector, heading: Vector, axes: Axes) -> F64 {
+  axis = axes.along
+  place = @seen_end_on(point - @from, axes)
+  drift = @seen_end_on(heading, axes)
+  (a, b, c) = (drift.dot(drift), place.dot(drift), place.dot(place) - 1.0)
+  if heading.cross(axis).length_squared() < 1e-18 or b * b < a * c { return F64.infinity() }
 
   root = (b * b - a * c).sqrt()
   ends = [(@from - point).dot(axis), (@to - point).dot(axis)].map(gap => gap / heading.dot(axis))
@@ -124,7 +141,7 @@ pub data Half {
 pub fn half(frame: Frame, tube: Tube, end: End) -> Half {
   body = rod(frame, tube)
   along = body.direction()
-  square_to_it = vec3(-along.z, 0.0, along.x) / along.x.hypot(along.z)
+  square_to_it = body.axes().tall
   Half {
     middle: (body.from + body.to) / 2.0,
     heading: if end == :start { -along } else { along },
@@ -137,7 +154,7 @@ pub fn half(frame: Frame, tube: Tube, end: End) -> Half {
 
 // The paper's printed side is outward, and its top edge is toward the end.
 fn Half.outward(self, around: F64) -> Vector {
-  angle = around / @body.radius
+  angle = around / @body.radii.x
   @seam * angle.cos() + @heading.cross(@seam) * angle.sin()
 }
 
@@ -158,23 +175,25 @@ pub fn bottom_near(start: F64, stride: F64, height: fn(F64) -> F64) -> (F64, F64
   best
 }
 
-// How far a point is beyond the rod's side or its flat ends. It's negative inside.
-fn Rod.outside_by(self, point: Vector, axis: Vector) -> F64 {
-  past_ends = max((@from - point).dot(axis), (point - @to).dot(axis))
-  max(past_ends, (point - @from).cross(axis).length() - @radius)
+// How far a point is beyond the rod's side or its flat ends. It's negative inside. Beside an
+// oval's narrow side it's overstated, by up to the ratio of the oval's sizes.
+fn Rod.outside_by(self, point: Vector, axes: Axes) -> F64 {
+  past_ends = max((@from - point).dot(axes.along), (point - @to).dot(axes.along))
+  max(past_ends, (@seen_end_on(point - @from, axes).length() - 1.0) * @greater_radius())
 }
 
 // Searches space for the point that comes nearest to being inside both rods. Returns how far
 // outside one of them it still is, which is negative if they overlap.
 pub fn Rod.gap_to(self, other: Rod) -> F64 {
-  (axis, other_axis) = (@direction(), other.direction())
+  (axes, other_axes) = (@axes(), other.axes())
+  axis = axes.along
   across = axis.cross(vec3(1.0, 2.0.sqrt(), tau)).normalize() else panic("no rod points that way")
   half_length = (@to - @from).length() / 2.0
   bottom_near(half_length, half_length, along => {
-    bottom_near(0.0, @radius, x => {
-      bottom_near(0.0, @radius, y => {
+    bottom_near(0.0, @greater_radius(), x => {
+      bottom_near(0.0, @greater_radius(), y => {
         point = @from + axis * along + across * x + axis.cross(across) * y
-        max(@outside_by(point, axis), other.outside_by(point, other_axis))
+        max(@outside_by(point, axes), other.outside_by(point, other_axes))
       }).1
     }).1
   }).1
@@ -184,18 +203,19 @@ pub fn Rod.gap_to(self, other: Rod) -> F64 {
 // and how far it gets.
 pub fn Half.first_touch(self, other: Rod, around: F64) -> (Vector, F64) {
   outward = @outward(around)
+  axes = other.axes()
   (depth, distance) = bottom_near(@wall / 2.0, @wall / 2.0, depth => {
-    other.distance_from(@in_wall(outward, depth), @heading)
+    other.distance_from(@in_wall(outward, depth), @heading, axes)
   })
 
   // Where a joint is square, the whole wall touches at once, and that includes its outside.
   outside = @in_wall(outward, 0.0)
-  if other.distance_from(outside, @heading) <= distance + 1e-10 { return (outside, distance) }
+  if other.distance_from(outside, @heading, axes) <= distance + 1e-10 { return (outside, distance) }
   (@in_wall(outward, depth), distance)
 }
 
 fn Half.in_wall(self, outward: Vector, depth: F64) -> Vector {
-  @middle + outward * (@body.radius - depth.clamp(0.0, @wall))
+  @middle + outward * (@body.radii.x - depth.clamp(0.0, @wall))
 }
 
 // How far the wall gets from the tube's middle.
@@ -248,7 +268,7 @@ fn distance_to_outline(place: Vec2<F64>, outline: [Point]) -> F64 {
 }
 
 fn Half.length(self) -> F64 { (@body.to - @middle).length() }
-fn Half.circumference(self) -> F64 { tau * @body.radius }
+fn Half.circumference(self) -> F64 { tau * @body.radii.x }
 
 pub fn Half.quarters(self) -> List<F64> {
   List.filled_by(4, at => @circumference() * F64(at) / 4.0)
