@@ -1,7 +1,7 @@
 // What the builder enters. README.md describes each field.
 import json { Json }
 import ./mm { Distance, Length, Mm }
-import ./parts { Side, Tube }
+import ./parts { End, Side, Tube, host }
 
 // A template's coordinates are in thousandths, so it couldn't keep to much less than this.
 pub type Tolerance = Mm where 0.005 <= it <= 10_000
@@ -18,12 +18,23 @@ pub data Stock { length: Length, butts: List<Butt> = [] }
     butts.size < 2 or butts[0].length + butts[1].length <= length, "the butts overlap",
     butts.all(butt => butt.length <= length), "a butt is longer than the stock"
 
-// `wall` is the thickness wherever there's no butt.
-pub data Tubing { diameter: Diameter, wall: Length, stock: Stock? = none }
+// An end whose outside is an ellipse. It's `wide` from left to right.
+pub data Oval { at: Side, tall: Diameter, wide: Diameter }
+
+// The radius of its sharpest bend, rounded up. A wall has to be thinner, or it would have no
+// inside.
+fn Oval.tightest_radius(self) -> Mm {
+  Mm.units(min(@tall, @wide).units.pow(2).ceil_div(2 * max(@tall, @wide).units))
+}
+
+// `wall` is the thickness wherever there's no butt, and `diameter` holds wherever there's no oval.
+pub data Tubing { diameter: Diameter, wall: Length, stock: Stock? = none, ovals: List<Oval> = [] }
   where wall * 2 < diameter, "the wall must be less than half the diameter",
     stock is not some(bought)
       or bought.butts.all(butt => wall < butt.wall and butt.wall * 2 < diameter),
-    "a butt's wall must be thicker than the tube's, and less than half the diameter"
+    "a butt's wall must be thicker than the tube's, and less than half the diameter",
+    ovals.size < 2 or (ovals.size == 2 and ovals[0].at != ovals[1].at),
+    "each end may have only one oval"
 
 pub fn Tubing.butt_at(self, end: Side) -> Butt? {
   claim if @stock is some(bought) {
@@ -37,6 +48,13 @@ pub fn Tubing.butt_at(self, end: Side) -> Butt? {
 }
 
 pub fn Tubing.wall_at(self, end: Side) -> Length { @butt_at(end)?.wall else @wall }
+
+pub fn Tubing.oval_at(self, end: Side) -> Oval? {
+  claim every oval in @ovals { (result == oval) == (oval.at == end) }
+  claim if result is some(oval) { @ovals.has(oval) }
+
+  @ovals.first_where(oval => oval.at == end)
+}
 
 pub data Shell { width: Length, tubing: Tubing }
 
@@ -83,24 +101,73 @@ pub data Frame {
 
 Frame is Json
 
-pub data NoSuchEnd { tube: Tube, end: Side }
+pub table Feature | phrase: Str {
+  butt            | "a butt"
+  oval            | "an oval"
+}
+
+pub data NoSuchEnd { tube: Tube, feature: Feature, end: Side }
 
 NoSuchEnd is Shown {
   fn text(self) -> Text {
-    "{@tube.name} has a butt at {@end.name}, but its ends are {@tube.start.name} and {@tube.finish.name}"
+    ends = "{@tube.start.name} and {@tube.finish.name}"
+    "{@tube.name} has {@feature.phrase} at {@end.name}, but its ends are {ends}"
   }
 }
 
+pub type BadOval = square_end(Tube, Side) | thick_wall(Tube, Side, wall: Mm, radius: Mm)
+
+BadOval is Shown {
+  fn text(self) -> Text {
+    match self {
+      :square_end(tube, end) => "{tube.name} has an oval at {end.name}, but that end is square"
+      :thick_wall(tube, end, wall, radius) => {
+        limit = "its oval's tightest radius, {radius}"
+        "{tube.name}'s {end.name} wall is {wall}, but must be thinner than {limit}"
+      }
+    }
+  }
+}
+
+// Whether the oval is at a mitered end, whose wall is thinner than the smaller size squared over
+// twice the larger.
+spec fn is_good_oval(oval: Oval, tube: Tube, tubing: Tubing) -> Bool {
+  opaque
+  smaller = min(oval.tall.units, oval.wide.units)
+  larger = max(oval.tall.units, oval.wide.units)
+  (any end: End { tube.side_of(end) == oval.at and host(tube, end) is not none })
+    and tubing.wall_at(oval.at).units * 2 * larger < smaller * smaller
+}
+
 pub fn read(source: [u8]) -> Frame {
+  claim if succeeds {
+    every tube in result.tubes() {
+      every oval in result.tubing(tube).ovals { is_good_oval(oval, tube, result.tubing(tube)) }
+    }
+  }
+
   frame = json.decode_strict<Frame>(source)
   for tube in frame.tubes() {
-    some(stock) = frame.tubing(tube).stock else continue
+    tubing = frame.tubing(tube)
+    for oval in tubing.ovals { check_oval(oval, tube, tubing) }
+
+    some(stock) = tubing.stock else continue
     for butt in stock.butts {
-      if butt.at != tube.start and butt.at != tube.finish { fail NoSuchEnd { tube, end: butt.at } }
+      if tube.end_at(butt.at) is none { fail NoSuchEnd { tube, feature: :butt, end: butt.at } }
     }
   }
 
   frame
+}
+
+fn check_oval(oval: Oval, tube: Tube, tubing: Tubing) {
+  claim succeeds == is_good_oval(oval, tube, tubing)
+
+  end = tube.end_at(oval.at) else fail NoSuchEnd { tube, feature: :oval, end: oval.at }
+  if host(tube, end) is none { fail BadOval.square_end(tube, oval.at) }
+
+  (wall, radius) = (tubing.wall_at(oval.at), oval.tightest_radius())
+  if wall >= radius { fail BadOval.thick_wall(tube, oval.at, wall, radius) }
 }
 
 pub fn Frame.tubes(self) -> List<Tube> {

@@ -35,6 +35,10 @@ pub fn Tube.side_of(self, end: End) -> Side {
   }
 }
 
+pub fn Tube.end_at(self, side: Side) -> End? {
+  if side == @start { :start } else if side == @finish { :finish } else { none }
+}
+
 // The tube that this end butts up against. An end that has none is cut square.
 pub table host(tube: Tube, end: End) -> Tube? {
   :seat_tube or :down_tube            | :start  => :shell
