@@ -48,6 +48,29 @@ fn Cylinder.bearing(self, direction: Vector) -> Bearing {
   vec2(direction.dot(@tall_axis()), direction.dot(@wide_axis()))
 }
 
+// How far across its host the tube reaches, from the host's center line. If it starts off that
+// line, the whole offset counts.
+pub fn Cylinder.reach_across(self, host: Cylinder) -> F64 {
+  @off_center(host) + @section.reach(@bearing(square_to_both(@axis, host.axis)))
+}
+
+fn Cylinder.off_center(self, host: Cylinder) -> F64 {
+  length_of((@start - host.start).cross(host.axis))
+}
+
+// If a tall oval meets its host at a slant, its flat end would stand out from the host on one side.
+// The tube's tip is then beyond the middle of the joint, and this lengthens it to there.
+pub fn Cylinder.run_on_to_tip(self, host: Cylinder) -> Cylinder {
+  along_host = @axis.cross(square_to_both(@axis, host.axis))
+  lean = @section.reach(@bearing(along_host)) * @axis.dot(host.axis).abs()
+  stands_out = @off_center(host) + lean - host.section.half_wide
+  if stands_out <= 0.0 { return self }
+
+  // A tube that's nearly parallel to its host runs off the end of that before it has a tip.
+  extra = min(stands_out / @axis.cross(host.axis).length(), host.length)
+  Cylinder { ..self, start: @at(-extra), length: @length + extra }
+}
+
 // Whether the two solids touch or overlap. Their ends are flat.
 //
 // A plane that's parallel to both center lines cuts each tube in a rectangle. As the plane moves

@@ -74,3 +74,26 @@ test "an oval reaches half its height toward a tube above it, and half its width
   round = Cylinder { ..oval.moved(apart), section: Section.round(2.0) }
   expect oval.collides_with(round) == (space == 0.0) and round.collides_with(oval) == (space == 0.0)
 }
+
+test "a tall oval at a slant runs on to its tip, and any other stops at the middle of the joint" {
+  host = Cylinder {
+    start: vec3(0.0, 0.0, -99.0),
+    axis: vec3(0.0, 0.0, 1.0),
+    length: 198.0,
+    section: Section.round(15.0),
+  }
+
+  // The sine is 0.6 and the cosine 0.8, so the tip is (half_tall * 0.8 - 15) / 0.6 past the middle.
+  (half_tall, extra) = each((10.0, 0.0), (18.75, 0.0), (30.0, 15.0))
+  section = Section { half_tall, half_wide: 12.0 }
+  tube = Cylinder {
+    start: vec3(0.0, 0.0, 0.0),
+    axis: vec3(0.6, 0.0, each(0.8, -0.8)),
+    length: 50.0,
+    section,
+  }
+
+  longer = tube.run_on_to_tip(host)
+  expect (longer.start - tube.at(-extra)).length() < 1e-9
+    and (longer.length - 50.0 - extra).abs() < 1e-9
+}

@@ -6,7 +6,8 @@ import ./libm
 import ./parts { End, Tube, host }
 import ./section { Section }
 
-pub type Layout { cylinders: Map<Tube, Cylinder> }
+// Each cylinder is a whole tube, round at its diameter. An oval takes the place of half of one.
+pub type Layout { cylinders: Map<Tube, Cylinder>, ovals: Map<(Tube, End), Section> }
 
 pub type BadGeometry = no_length(Tube) | tubes_cross | too_wide(Tube, Tube) | collision(Tube, Tube)
 
@@ -22,7 +23,7 @@ BadGeometry is Shown {
 }
 
 pub fn Layout.of(frame: Frame) -> Layout {
-  var layout = Layout { cylinders: Map() }
+  var layout = Layout { cylinders: Map(), ovals: Map() }
   layout.place_main_triangle(frame)
   if frame.rear is some(rear) { layout.place_stays(frame, rear) }
 
@@ -40,24 +41,53 @@ pub fn Layout.cylinder(self, tube: Tube) -> Cylinder {
   @cylinders.get(tube) else panic("only the frame's own tubes are asked for")
 }
 
+// The half of the tube that's nearer this end, in its own shape. It starts from that end.
+pub fn Layout.half(self, tube: Tube, end: End) -> Cylinder {
+  round = @cylinder(tube).seen_from(end).first_half()
+  Cylinder { ..round, section: @ovals.get((tube, end)) else round.section }
+}
+
+pub fn Layout.is_oval(self, tube: Tube, end: End) -> Bool { @ovals.has((tube, end)) }
+
 // Each end has to lie within its host's sides, or part of its rim would have nothing to be brazed
 // to.
 fn Layout.check_width(self, tube: Tube, end: End) {
   hub = host(tube, end) else return
-  own = @cylinder(tube).seen_from(end)
   around = @cylinder(hub)
-  off_center = cylinder.length_of((own.start - around.start).cross(around.axis))
-  if off_center + own.section.half_wide > around.section.half_wide + rounding {
+  if @half(tube, end).reach_across(around) > around.section.half_wide + rounding {
     fail BadGeometry.too_wide(tube, hub)
   }
 }
 
 // Each half of a tube may touch only the tubes of the joint at that end, and those that end on it.
 fn Layout.check_clearance(self, tube: Tube, end: End) {
-  half = @cylinder(tube).seen_from(end).first_half()
-  for other, obstacle in @cylinders {
+  var own: List<Cylinder> = [@solid(tube, end)]
+
+  // Where the tube changes shape, the step counts toward this half too. That keeps the other half's
+  // joint clear of it, so no cut ever reaches a step or has to fit one.
+  rest = @half(tube, end.other())
+  if rest.section != own[0].section {
+    own.push(Cylinder { ..rest, start: rest.at(rest.length), length: 0.0 })
+  }
+
+  for other, _ in @cylinders {
     may_touch = other == tube or tube.meets(end, other) or other.ends_on(tube)
-    if not may_touch and half.collides_with(obstacle) { fail BadGeometry.collision(tube, other) }
+    if may_touch { continue }
+
+    for other_end in End.all {
+      obstacle = @solid(other, other_end)
+      if own.any(part => part.collides_with(obstacle)) { fail BadGeometry.collision(tube, other) }
+    }
+  }
+}
+
+// The room that half of a tube takes up.
+fn Layout.solid(self, tube: Tube, end: End) -> Cylinder {
+  half = @half(tube, end)
+  if @is_oval(tube, end) and host(tube, end) is some(hub) {
+    half.run_on_to_tip(@cylinder(hub))
+  } else {
+    half
   }
 }
 
@@ -121,4 +151,11 @@ fn Layout.place(
   line = Cylinder.between(start, finish, section) else fail BadGeometry.no_length(tube)
   if gap >= line.length { fail BadGeometry.no_length(tube) }
   @cylinders[tube] = Cylinder { ..line, start: line.at(gap), length: line.length - gap }
+  for end in End.all {
+    some(oval) = frame.tubing(tube).oval_at(tube.side_of(end)) else continue
+    @ovals[(tube, end)] = Section {
+      half_tall: F64(oval.tall) / 2.0,
+      half_wide: F64(oval.wide) / 2.0,
+    }
+  }
 }

@@ -1,3 +1,4 @@
+import ./frame { Oval }
 import ./mm { Mm }
 import ./samples
 
@@ -91,5 +92,81 @@ test "a dropout need only be long enough for the stays' square ends to clear" {
     expect Layout.of(frame) succeeds
   } else {
     expect Layout.of(frame) fails :collision(:left_chainstay, :left_seatstay)
+  }
+}
+
+test "an oval's width is how tall it is on the shell, and how wide it is on an upright" {
+  extra = each(Mm(0), 0.001)
+  var frame = samples.road()
+  frame.down_tube.tubing.ovals = [Oval { at: :rear, tall: 40 + extra, wide: 50 }]
+  if extra == 0 { expect Layout.of(frame) succeeds }
+  if extra > 0 { expect Layout.of(frame) fails :too_wide(:down_tube, :shell) }
+
+  frame.down_tube.tubing.ovals = [Oval { at: :front, tall: 50, wide: 36 + extra }]
+  frame.down_tube.tubing.diameter = 38
+  if extra == 0 { expect Layout.of(frame) succeeds }
+  if extra > 0 {
+    expect Layout.of(frame) fails :too_wide(:down_tube, :head_tube)
+  }
+}
+
+test "a splayed seatstay turns some of its oval's height across the seat tube" {
+  // The way across is 0.1018 along the stay's tall axis and 0.9948 along its wide one. So 24 by 12
+  // reaches hypot(12 * 0.1018, 6 * 0.9948), or 6.093, which leaves 8.207 of 14.3 for the offset.
+  offset = each(Mm(8.2), 8.21)
+  frame = road_with_rear(rear => {
+    rear.seatstays.offset = offset
+    rear.seatstays.tubing.ovals = [Oval { at: :top, tall: 24, wide: 12 }]
+  })
+
+  if offset < 8.207 {
+    expect Layout.of(frame) succeeds
+  } else {
+    expect Layout.of(frame) fails :too_wide(:left_seatstay, :seat_tube)
+  }
+}
+
+test "each half of a tube collides by its own shape" {
+  // As in the test above, round stays of 22.2 collide at this dropout.
+  expect Layout.of(road_with_rear(rear => {
+    rear.seatstays.dropout = 13
+    rear.chainstays.dropout = 13
+    rear.chainstays.tubing.diameter = 12.5
+    rear.chainstays.tubing.ovals = [Oval { at: :front, tall: 30, wide: 22.2 }]
+  })) succeeds
+
+  // The top tube starts 48 * 0.8 from the down tube's center line, so 22.5 from its side.
+  var frame = samples.square()
+  frame.top_tube.below_seat_tube_top = 372
+  expect Layout.of(frame) succeeds
+
+  frame.top_tube.tubing.ovals = [Oval { at: :rear, tall: 50, wide: 20 }]
+  expect Layout.of(frame) fails :collision(:down_tube, :top_tube)
+}
+
+test "a tip that's beyond the middle of its joint collides too" {
+  // At 64 tall, the top tube clears the down tube by 0.12 at the middle of its joint. But its tip
+  // is 7.6 farther on, and the two close in by 0.039 in each millimeter.
+  var frame = samples.square()
+  frame.top_tube.below_seat_tube_top = 360
+  frame.top_tube.tubing.ovals = [Oval { at: :rear, tall: 63.4, wide: 20 }]
+  expect Layout.of(frame) succeeds
+
+  frame.top_tube.tubing.ovals = [Oval { at: :rear, tall: 64, wide: 20 }]
+  expect Layout.of(frame) fails :collision(:down_tube, :top_tube)
+}
+
+test "ovals that overlap all the way to their tubes' middles collide" {
+  // The stays are parallel and 40 apart. Each oval clears the other stay's round half.
+  wide = each(Mm(39.999), 40)
+  frame = road_with_rear(rear => {
+    rear.spacing = 40
+    rear.chainstays.tubing.ovals = [Oval { at: :front, tall: 22, wide }]
+  })
+
+  if wide < 40 {
+    expect Layout.of(frame) succeeds
+  } else {
+    expect Layout.of(frame) fails :collision(:left_chainstay, :right_chainstay)
   }
 }

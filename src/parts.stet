@@ -14,6 +14,10 @@ pub table opposite(side: Side) -> Side {
 
 pub type End = start | finish
 
+pub fn End.other(self) -> End {
+  if self == :start { :finish } else { :start }
+}
+
 // The shell is the bottom bracket's. Both of a tube's templates have their seams on its `seam`
 // side.
 pub table Tube    | start: Side | finish: Side | seam: Side {
