@@ -7,10 +7,7 @@ import ./cylinder { Cylinder, Vector, leftward, rounding }
 import ./layout { Layout }
 import ./libm { Libm }
 import ./parts { End, Side, Tube, host, opposite }
-
-// A direction out from the tube's center line, of length 1. The seam is at (1, 0). With the end
-// pointing up, the angle grows toward the right of someone who's looking at the tube.
-pub type Bearing = Vec2<F64>
+import ./section { Bearing, Section }
 
 // The setback is measured along the tube, from the middle of the joint.
 pub data Contact { setback: F64, against: Tube }
@@ -24,7 +21,7 @@ Overhang is Shown {
 pub type Joint {
   tube: Tube,
   hub: Tube,
-  body: Cylinder,  // It starts at this joint.
+  body: Cylinder,  // The half of the tube that starts at this joint.
   pub readonly wall: F64,
   seam: Vector,
   obstacles: List<(Tube, Cylinder)>,
@@ -49,14 +46,14 @@ pub fn Joint.new(layout: Layout, tube: Tube, end: End, wall: F64, earlier: [Tube
   Joint {
     tube,
     hub: host(tube, end) else panic("that's required"),
-    body: layout.cylinder(tube).seen_from(end),
+    body: layout.half(tube, end),
     wall,
     seam: seam / cylinder.length_of(seam),
     obstacles: earlier.map(other => (other, layout.cylinder(other))),
   }
 }
 
-pub fn Joint.radius(self) -> F64 { @body.section.half_wide }
+pub fn Joint.section(self) -> Section { @body.section }
 
 // The direction of the bearing (0, 1).
 fn Joint.quarter_turn(self) -> Vector { @seam.cross(@body.axis) }
@@ -66,6 +63,25 @@ pub fn Joint.marks(self) -> [Side; 4] {
   second: Side = if @quarter_turn().y > 0.0 { :left } else { :right }
   [@tube.seam, second, opposite(@tube.seam), opposite(second)]
 }
+
+// The line that the file follows through the wall at one bearing. It runs `outward` from its root,
+// which is beside the tube's center line on an oval, and leaves the wall after `length`.
+data Spoke { root: Vector, outward: Vector, length: F64 }
+
+fn Joint.spokes(self, bearings: [Bearing]) -> List<Spoke> {
+  quarter_turn = @quarter_turn()
+  bearings.map(bearing => {
+    length = @body.section.reach(bearing)
+    root = @body.section.place(bearing) - bearing * length
+    Spoke {
+      root: @seam * root.x + quarter_turn * root.y,
+      outward: @seam * bearing.x + quarter_turn * bearing.y,
+      length,
+    }
+  })
+}
+
+fn Spoke.at(self, distance: F64) -> Vector { @root + @outward * distance }
 
 spec fn clears(contacts: [Contact], hits: [F64?]) -> Bool {
   every at in 0..min(contacts.size, hits.size) {
@@ -88,12 +104,10 @@ pub fn Joint.contacts(self, bearings: [Bearing]) -> List<Contact> {
     every Joint.setbacks returned hits { clears(result, hits) }
   }
 
-  quarter_turn = @quarter_turn()
-  outwards = bearings.map(bearing => @seam * bearing.x + quarter_turn * bearing.y)
-
+  spokes = @spokes(bearings)
   var contacts = List.filled(bearings.size, Contact { setback: -F64.infinity(), against: @hub })
   for (against, obstacle) in @obstacles {
-    for at, hit in @setbacks(obstacle, outwards) {
+    for at, hit in @setbacks(obstacle, spokes) {
       if hit is some(setback) {
         if setback > contacts[at].setback { contacts[at] = Contact { setback, against } }
       } else if against == @hub {
@@ -105,58 +119,68 @@ pub fn Joint.contacts(self, bearings: [Bearing]) -> List<Contact> {
   contacts
 }
 
-// Returns the setback that clears one obstacle in each direction, or none where the wall misses it.
+// Returns the setback that clears one obstacle at each spoke, or none where the wall misses it.
 //
 // This works in the obstacle's cross section, where it's a circle. There, x is the way that the
 // tube leaves it, so a line along the tube keeps its y, and gains `sine` in x for each millimeter.
-fn Joint.setbacks(self, obstacle: Cylinder, outwards: [Vector]) -> List<F64?> {
+fn Joint.setbacks(self, obstacle: Cylinder, spokes: [Spoke]) -> List<F64?> {
   normal = @body.axis.cross(obstacle.axis)
   sine = cylinder.length_of(normal)
-  if sine < rounding { return List.filled(outwards.size, none) }
+  if sine < rounding { return List.filled(spokes.size, none) }
 
   y_axis = normal / sine
   x_axis = obstacle.axis.cross(y_axis)
+  circle_radius = obstacle.section.half_wide
   offset = @body.start - obstacle.start
-  center = vec2(offset.dot(x_axis), offset.dot(y_axis))
-  spokes = outwards.map(outward => vec2(outward.dot(x_axis), outward.dot(y_axis)))
+  center = in_plane(offset, x_axis, y_axis)
+  outwards = spokes.map(spoke => in_plane(spoke.outward, x_axis, y_axis))
 
-  spoke_lengths = libm.lengths(spokes)
-  radii = List.filled_by(spokes.size, at => {
-    @touching_radius(center, spokes[at], spoke_lengths[at], obstacle.section.half_wide)
-  })
+  outward_lengths = libm.lengths(outwards)
+  var distances = List<F64>(), rim = List<Vec2<F64>>()
+  for at, spoke in spokes {
+    root = center + in_plane(spoke.root, x_axis, y_axis)
+    distance =
+      @touching_distance(spoke.length, root, outwards[at], outward_lengths[at], circle_radius)
+    distances.push(distance)
+    rim.push(root + outwards[at] * distance)
+  }
 
-  rim = List.filled_by(spokes.size, at => center + spokes[at] * radii[at])
-  half_chords = Libm.sqrt(rim.map(point => obstacle.section.half_wide.powi(2) - point.y.powi(2)))
+  half_chords = Libm.sqrt(rim.map(point => circle_radius.powi(2) - point.y.powi(2)))
 
   List.filled_by(spokes.size, at => {
     if half_chords[at].is_nan() { return none }
     setback = (half_chords[at] - rim[at].x) / sine
 
     // The circle stands for an endless tube, and the line is endless too.
-    along = (offset + outwards[at] * radii[at] + @body.axis * setback).dot(obstacle.axis)
+    along = (offset + spokes[at].at(distances[at]) + @body.axis * setback).dot(obstacle.axis)
     is_on_obstacle = -rounding <= along <= obstacle.length + rounding
-    if is_on_obstacle and setback <= @body.length / 2.0 { setback } else { none }
+    if is_on_obstacle and setback <= @body.length { setback } else { none }
   })
 }
 
-// Returns how far from the tube's center line its wall first touches the circle. That's where the
-// spoke would be a tangent, or else at the nearer face of the wall.
-fn Joint.touching_radius(
+fn in_plane(arrow: Vector, x_axis: Vector, y_axis: Vector) -> Vec2<F64> {
+  vec2(arrow.dot(x_axis), arrow.dot(y_axis))
+}
+
+// Returns how far along a spoke the wall first touches the circle. That's where the spoke would be
+// a tangent, or else at the nearer face of the wall.
+fn Joint.touching_distance(
   self,
-  center: Vec2<F64>,
-  spoke: Vec2<F64>,
-  spoke_length: F64,
+  outside: F64,
+  root: Vec2<F64>,
+  outward: Vec2<F64>,
+  outward_length: F64,
   circle_radius: F64,
 ) -> F64 {
   // Where a joint is square, the whole wall touches at once, and the outside is what could
   // overhang.
-  if spoke_length < rounding { return @radius() }
+  if outward_length < rounding { return outside }
 
-  inside = @radius() - @wall
-  if spoke.y == 0.0 {
-    return if spoke.x > 0.0 { inside } else { @radius() }
+  inside = outside - @wall
+  if outward.y == 0.0 {
+    return if outward.x > 0.0 { inside } else { outside }
   }
 
-  tangent_y = -circle_radius * spoke.y.sign() * spoke.x / spoke_length
-  ((tangent_y - center.y) / spoke.y).clamp(inside, @radius())
+  tangent_y = -circle_radius * outward.y.sign() * outward.x / outward_length
+  ((tangent_y - root.y) / outward.y).clamp(inside, outside)
 }

@@ -1,4 +1,4 @@
-import ./frame { Frame }
+import ./frame { Frame, Oval }
 import ./mm { Mm }
 import ./samples
 
@@ -44,4 +44,25 @@ test "a tube has to land on its host all the way round" {
     tube: :top_tube,
     hub: :head_tube,
   }
+}
+
+test "an oval's wall is filed square to its surface, and not toward its center" {
+  // This bearing faces the place that's (9.6, 7.2) from the center of a 32 by 18 oval. The wall is
+  // 0.5, so its inside is 7.2 - 0.5 * 0.9214 to the side, and touches at sqrt(18² - 6.7393²).
+  var frame = samples.square()
+  frame.top_tube.tubing.ovals = [Oval { at: :front, tall: 32, wide: 18 }]
+  joint = Joint.new(Layout.of(frame), :top_tube, :finish, 0.5, [:head_tube])
+  bearing = vec2(9.6 / 256.0, 7.2 / 81.0).normalize_or_zero()
+  expect mm.nearest(joint.contacts([bearing])[0].setback) == 16.691
+}
+
+test "a tall oval at a slant has its tip beyond the middle of the joint" {
+  // The top is at (18 - 34.5 * 0.6) / 0.8, the bottom at (18 + 35 * 0.6) / 0.8 and the sides at
+  // sqrt(18² - 9.5²) / 0.8.
+  var frame = samples.square()
+  frame.head_tube.length += 30
+  frame.down_tube.above_head_tube_bottom += 30
+  frame.down_tube.tubing.ovals = [Oval { at: :front, tall: 70, wide: 20 }]
+  expect quarter_contacts(frame, :down_tube, :finish, [:head_tube])
+    == [(-3.375, :head_tube), (19.111, :head_tube), (48.75, :head_tube), (19.111, :head_tube)]
 }

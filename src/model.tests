@@ -3,7 +3,7 @@
 // any earlier tube.
 import math { tau }
 import vectors { Vec2, Vec3, vec2, vec3 }
-import ./frame { Butt, Frame, Tubing }
+import ./frame { Butt, Frame, Oval, Tubing }
 import ./parts { End, Side, Tube }
 import ./plan { Piece }
 import ./report
@@ -97,6 +97,21 @@ pub fn rod(frame: Frame, tube: Tube) -> Rod {
   Rod { from, to, radii: vec2(radius, radius) }
 }
 
+pub fn oval(frame: Frame, tube: Tube, end: End) -> Oval? {
+  tubing(frame, tube).ovals.first_where(each => rod_end(each.at) == end)
+}
+
+// The half of a tube that's nearer one end, in its own shape. It runs from that end to the middle.
+pub fn half_rod(frame: Frame, tube: Tube, end: End) -> Rod {
+  whole = rod(frame, tube)
+  Rod {
+    from: if end == :start { whole.from } else { whole.to },
+    to: (whole.from + whole.to) / 2.0,
+    radii: oval(frame, tube, end).map(its => vec2(F64(its.tall), F64(its.wide)) / 2.0)
+      else whole.radii,
+  }
+}
+
 fn stay(frame: Frame, tube: Tube, seat_top: Vector, seat: Vector) -> (Vector, Vector) {
   rear = frame.rear else panic("the frame has stays")
   out = vec3(0.0, if tube is :left_chainstay | :left_seatstay { 1.0 } else { -1.0 }, 0.0)
@@ -134,28 +149,57 @@ pub data Half {
   heading: Vector,
   seam: Vector,
   body: Rod,
+  tape: List<F64>,
   wall: F64,
   earlier: List<Rod>,
 }
 
 pub fn half(frame: Frame, tube: Tube, end: End) -> Half {
-  body = rod(frame, tube)
-  along = body.direction()
+  body = half_rod(frame, tube, end)
   square_to_it = body.axes().tall
   Half {
-    middle: (body.from + body.to) / 2.0,
-    heading: if end == :start { -along } else { along },
+    middle: body.to,
+    heading: -body.direction(),
     seam: if square_to_it.dot(facing(tube.seam)) < 0.0 { -square_to_it } else { square_to_it },
     body,
+    tape: tape(body.radii),
     wall: F64(butt(frame, tube, end)?.wall else tubing(frame, tube).wall),
     earlier: frame.order[..frame.order.find(tube) else 0].map(other => rod(frame, other)),
   }
 }
 
-// The paper's printed side is outward, and its top edge is toward the end.
-fn Half.outward(self, around: F64) -> Vector {
-  angle = around / @body.radii.x
-  @seam * angle.cos() + @heading.cross(@seam) * angle.sin()
+const tape_steps = 16_384
+
+// Lays a tape round an oval, and reads it at equal steps of the angle that draws the oval.
+fn tape(radii: Vec2<F64>) -> List<F64> {
+  var readings: List<F64> = [0.0]
+  step = tau / F64(tape_steps)
+  for at in 0..tape_steps {
+    angle = (F64(at) + 0.5) * step
+    readings.push(readings[at] + (radii.x * angle.sin()).hypot(radii.y * angle.cos()) * step)
+  }
+
+  readings
+}
+
+fn Half.angle_at(self, around: F64) -> F64 {
+  if @body.radii.x == @body.radii.y { return around / @body.radii.x }
+
+  reading = around.floor_mod(@circumference())
+  at = min(@tape.partition_point(each => each <= reading), tape_steps) - 1
+  (F64(at) + (reading - @tape[at]) / (@tape[at + 1] - @tape[at])) * tau / F64(tape_steps)
+}
+
+// Returns the place under the paper, level with the tube's middle, and the way that it faces. The
+// paper's printed side is outward, and its top edge is toward the end.
+fn Half.surface(self, around: F64) -> (Vector, Vector) {
+  angle = @angle_at(around)
+  (tall, wide) = (@seam * @body.radii.x, @heading.cross(@seam) * @body.radii.y)
+  rightward = wide * angle.cos() - tall * angle.sin()
+  (
+    @middle + tall * angle.cos() + wide * angle.sin(),
+    rightward.cross(@heading) / rightward.length(),
+  )
 }
 
 // Finds the bottom of a dip that's within `stride` of `start`, by ever shorter steps. Returns where
@@ -202,20 +246,19 @@ pub fn Rod.gap_to(self, other: Rod) -> F64 {
 // Returns the place in the wall, level with the tube's middle, that's first to run into the rod,
 // and how far it gets.
 pub fn Half.first_touch(self, other: Rod, around: F64) -> (Vector, F64) {
-  outward = @outward(around)
+  (surface, outward) = @surface(around)
   axes = other.axes()
   (depth, distance) = bottom_near(@wall / 2.0, @wall / 2.0, depth => {
-    other.distance_from(@in_wall(outward, depth), @heading, axes)
+    other.distance_from(@in_wall(surface, outward, depth), @heading, axes)
   })
 
   // Where a joint is square, the whole wall touches at once, and that includes its outside.
-  outside = @in_wall(outward, 0.0)
-  if other.distance_from(outside, @heading, axes) <= distance + 1e-10 { return (outside, distance) }
-  (@in_wall(outward, depth), distance)
+  if other.distance_from(surface, @heading, axes) <= distance + 1e-10 { return (surface, distance) }
+  (@in_wall(surface, outward, depth), distance)
 }
 
-fn Half.in_wall(self, outward: Vector, depth: F64) -> Vector {
-  @middle + outward * (@body.radii.x - depth.clamp(0.0, @wall))
+fn Half.in_wall(self, surface: Vector, outward: Vector, depth: F64) -> Vector {
+  surface - outward * depth.clamp(0.0, @wall)
 }
 
 // How far the wall gets from the tube's middle.
@@ -267,8 +310,8 @@ fn distance_to_outline(place: Vec2<F64>, outline: [Point]) -> F64 {
   least
 }
 
-fn Half.length(self) -> F64 { (@body.to - @middle).length() }
-fn Half.circumference(self) -> F64 { tau * @body.radii.x }
+fn Half.length(self) -> F64 { (@body.from - @middle).length() }
+fn Half.circumference(self) -> F64 { @tape[tape_steps] }
 
 pub fn Half.quarters(self) -> List<F64> {
   List.filled_by(4, at => @circumference() * F64(at) / 4.0)
@@ -305,7 +348,7 @@ fn Half.extent(self, hints: [F64]) -> Extent {
 
 // Whether the wall faces this way at that place on the paper, which is a quarter mark.
 fn Half.faces(self, around: F64, side: Side) -> Bool {
-  outward = @outward(around)
+  (_, outward) = @surface(around)
   if side is :left | :right { return outward.dot(facing(side)) > 0.3 }
 
   // The top of a tube that's nearly vertical only just faces up.

@@ -1,5 +1,5 @@
 import ./faults
-import ./frame { Butt, Stock, Tolerance }
+import ./frame { Butt, Oval, Stock, Tolerance }
 import ./model
 import ./samples
 
@@ -75,6 +75,21 @@ test "where the seatstays overlap, the second is cut to fit the first" {
 test "the road frame fits the model, at a loose tolerance and a tight one" {
   var frame = samples.road()
   frame.tolerance = each(Tolerance(1), 0.02)
+  model.expect_frame_fits(frame, pieces(frame))
+}
+
+test "oval ends fit the model, whether they're tall, wide or nearly flat" {
+  var frame = samples.road()
+  frame.tolerance = each(Tolerance(1), 0.02)
+  (tall, wide, wall) = each((Mm(24), Mm(14), Mm(2)), (9, 16, 0.8), (30, 2, 0.06))
+  tubing = Tubing { diameter: 12.5, wall, ovals: [Oval { at: :front, tall, wide }] }
+  frame.top_tube.tubing = tubing
+  if edit frame.rear is some(rear) {
+    rear.chainstays.tubing = tubing
+    rear.seatstays.tubing.ovals = [Oval { at: :top, tall: 24, wide: 12 }]
+    rear.seatstays.offset = 8
+  }
+
   model.expect_frame_fits(frame, pieces(frame))
 }
 

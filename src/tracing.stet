@@ -3,13 +3,13 @@
 // Where a second tube takes over a cut, the curve has a corner or a sheer step, which a few samples
 // could miss. So the whole curve is surveyed closely first, and the template is fitted to that. A
 // quarter of the tolerance goes on the survey's spacing, half on the fit, and the rest on rounding.
-import math { tau }
 import vectors { Vec2, vec2 }
 import ./frame { Tolerance }
-import ./joint { Bearing, Contact, Joint }
+import ./joint { Contact, Joint }
 import ./libm
 import ./mm { Mm }
 import ./parts { Side, Tube }
+import ./section { Bearing }
 import ./template { Coordinate, Point, Template }
 
 pub data Miter {
@@ -67,7 +67,7 @@ pub fn trace(joint: Joint, tolerance: Tolerance) -> Miter {
   Miter {
     template: Template.through(
       points,
-      mm.nearest(tau * joint.radius()),
+      mm.nearest(joint.section().perimeter()),
       Mm(tolerance).div(2, :down),
     ),
     setback,
@@ -86,7 +86,7 @@ fn survey(joint: Joint, spacing: F64) -> List<Sample> {
   for at, side in joint.marks() { samples[at].mark = side }
 
   // The seam is here twice while there are gaps to fill, so that the last quarter has an end.
-  samples.push(Sample { ..samples[0], around: tau * joint.radius() })
+  samples.push(Sample { ..samples[0], around: joint.section().perimeter() })
   var gaps: List<(Size, Size)> = [(0, 1), (1, 2), (2, 3), (3, 4)]
   while not gaps.is_empty() {
     invariant are_on(samples, joint)
@@ -109,11 +109,11 @@ fn survey(joint: Joint, spacing: F64) -> List<Sample> {
 fn probe(joint: Joint, bearings: [Bearing]) -> List<Sample> {
   claim if succeeds { are_on(result, joint) }
 
-  angles = libm.angles(bearings)
+  distances = joint.section().distances_around(bearings)
   contacts = joint.contacts(bearings)
   List.filled_by(bearings.size, at => Sample {
     bearing: bearings[at],
-    around: angles[at].floor_mod(tau) * joint.radius(),
+    around: distances[at],
     contact: contacts[at],
   })
 }

@@ -1,4 +1,4 @@
-import ./frame { Frame }
+import ./frame { Frame, Oval }
 import ./layout { Layout }
 import ./parts { End }
 import ./samples
@@ -51,4 +51,19 @@ test "a wide tube gets a sheer step where it passes the side of a narrow one" {
   // then drops by 4.3, from 14.566 * 0.75 to sqrt(16² - 14.566²).
   at_step = points.filter(point => (point.around - 5.257).abs() <= 0.01).map(point => point.height)
   expect at_step.size == 2 and at_step[1] - at_step[0] >= 4.3
+}
+
+test "an oval's paper is as wide as its perimeter, with the marks on its axes" {
+  // The perimeter is 3 * 25.527, and the depth is 18 - sqrt(18² - 8.5²).
+  var frame = samples.square()
+  frame.top_tube.tubing.ovals = [Oval { at: :front, tall: 30, wide: 18 }]
+  cut = miter(frame, :top_tube, :finish, [:head_tube])
+  expect cut.setback == 18.0 and cut.depth == 2.133 and cut.template.circumference == 76.581
+  expect cut.template.points.filter(point => point.mark is not none) == [
+    Point { around: 0, height: 0, mark: :top },
+    Point { around: 19.145, height: 2.133, mark: :right },
+    Point { around: 38.29, height: 0, mark: :bottom },
+    Point { around: 57.436, height: 2.133, mark: :left },
+    Point { around: 76.581, height: 0, mark: :top },
+  ]
 }
