@@ -48,6 +48,13 @@ fn Cylinder.bearing(self, direction: Vector) -> Bearing {
   vec2(direction.dot(@tall_axis()), direction.dot(@wide_axis()))
 }
 
+// The arrow as it would be if space were squashed or stretched along the tube's tall axis, until
+// the tube was only as tall as it's wide.
+pub fn Cylinder.as_if_round(self, arrow: Vector) -> Vector {
+  tall_axis = @tall_axis()
+  arrow + tall_axis * (arrow.dot(tall_axis) * (@section.half_wide / @section.half_tall - 1.0))
+}
+
 // How far across its host the tube reaches, from the host's center line. If it starts off that
 // line, the whole offset counts.
 pub fn Cylinder.reach_across(self, host: Cylinder) -> F64 {

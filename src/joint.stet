@@ -18,19 +18,41 @@ Overhang is Shown {
   fn text(self) -> Text { "{@tube.name} runs off the end of {@hub.name}" }
 }
 
+// An earlier tube's unfiled shape. It begins at a plane, in place of the solid's own start.
+data Obstacle { tube: Tube, solid: Cylinder, plane_point: Vector, plane_normal: Vector }
+
+fn Obstacle.new(layout: Layout, tube: Tube, hub: Tube) -> Obstacle {
+  around = layout.cylinder(hub)
+  if tube == hub {
+    return Obstacle { tube, solid: around, plane_point: around.start, plane_normal: around.axis }
+  }
+
+  // Another tube on the host begins at a plane through the host's center line. A tall oval's flat
+  // end could fall short of the host on one side, and come out through the other.
+  solid = layout.half(tube, if host(tube, :start) == hub { :start } else { :finish })
+  away = around.axis.cross(solid.axis.cross(around.axis))
+  Obstacle { tube, solid, plane_point: around.start, plane_normal: away }
+}
+
+// Whether a place on the endless tube is really on the obstacle.
+fn Obstacle.includes(self, place: Vector) -> Bool {
+  (place - @plane_point).dot(@plane_normal) >= -rounding
+    and (place - @solid.start).dot(@solid.axis) <= @solid.length + rounding
+}
+
 pub type Joint {
   tube: Tube,
   hub: Tube,
   body: Cylinder,  // The half of the tube that starts at this joint.
   pub readonly wall: F64,
   seam: Vector,
-  obstacles: List<(Tube, Cylinder)>,
+  obstacles: List<Obstacle>,
 }
   claim @is_cut_to_fit(@hub)
 
 pub spec fn Joint.is_cut_to_fit(self, other: Tube) -> Bool {
   opaque
-  any obstacle in @obstacles { obstacle.0 == other }
+  any obstacle in @obstacles { obstacle.tube == other }
 }
 
 // `earlier` is the tubes that this end is cut to fit, of which its host is one.
@@ -43,13 +65,14 @@ pub fn Joint.new(layout: Layout, tube: Tube, end: End, wall: F64, earlier: [Tube
   faces_away = if tube.seam == :top { seam.z < 0.0 } else { seam.x > 0.0 }
   if faces_away { seam = -seam }
 
+  hub = host(tube, end) else panic("that's required")
   Joint {
     tube,
-    hub: host(tube, end) else panic("that's required"),
+    hub,
     body: layout.half(tube, end),
     wall,
     seam: seam / cylinder.length_of(seam),
-    obstacles: earlier.map(other => (other, layout.cylinder(other))),
+    obstacles: earlier.map(other => Obstacle.new(layout, other, hub)),
   }
 }
 
@@ -97,7 +120,7 @@ pub fn Joint.contacts(self, bearings: [Bearing]) -> List<Contact> {
 
   // Every obstacle is tried, and the cut is never too shallow to clear one.
   claim if succeeds {
-    every earlier in @obstacles { Joint.setbacks(obstacle: earlier.1) called }
+    every earlier in @obstacles { Joint.setbacks(obstacle: earlier) called }
   }
 
   claim if succeeds {
@@ -106,7 +129,8 @@ pub fn Joint.contacts(self, bearings: [Bearing]) -> List<Contact> {
 
   spokes = @spokes(bearings)
   var contacts = List.filled(bearings.size, Contact { setback: -F64.infinity(), against: @hub })
-  for (against, obstacle) in @obstacles {
+  for obstacle in @obstacles {
+    against = obstacle.tube
     for at, hit in @setbacks(obstacle, spokes) {
       if hit is some(setback) {
         if setback > contacts[at].setback { contacts[at] = Contact { setback, against } }
@@ -121,18 +145,20 @@ pub fn Joint.contacts(self, bearings: [Bearing]) -> List<Contact> {
 
 // Returns the setback that clears one obstacle at each spoke, or none where the wall misses it.
 //
-// This works in the obstacle's cross section, where it's a circle. There, x is the way that the
-// tube leaves it, so a line along the tube keeps its y, and gains `sine` in x for each millimeter.
-fn Joint.setbacks(self, obstacle: Cylinder, spokes: [Spoke]) -> List<F64?> {
-  normal = @body.axis.cross(obstacle.axis)
-  sine = cylinder.length_of(normal)
-  if sine < rounding { return List.filled(spokes.size, none) }
+// This works in the obstacle's cross section, scaled so that even an oval is a circle. There, x is
+// the way that the tube leaves it, so a line along the tube keeps its y, and gains `slope` in x for
+// each millimeter.
+fn Joint.setbacks(self, obstacle: Obstacle, spokes: [Spoke]) -> List<F64?> {
+  solid = obstacle.solid
+  normal = solid.as_if_round(@body.axis).cross(solid.axis)
+  slope = cylinder.length_of(normal)
+  if slope < rounding { return List.filled(spokes.size, none) }
 
-  y_axis = normal / sine
-  x_axis = obstacle.axis.cross(y_axis)
-  circle_radius = obstacle.section.half_wide
-  offset = @body.start - obstacle.start
-  center = in_plane(offset, x_axis, y_axis)
+  // Measuring along a scaled axis comes to the same as scaling what's measured.
+  y_axis = solid.as_if_round(normal / slope)
+  x_axis = solid.as_if_round(solid.axis.cross(normal / slope))
+  circle_radius = solid.section.half_wide
+  center = in_plane(@body.start - solid.start, x_axis, y_axis)
   outwards = spokes.map(spoke => in_plane(spoke.outward, x_axis, y_axis))
 
   outward_lengths = libm.lengths(outwards)
@@ -149,12 +175,11 @@ fn Joint.setbacks(self, obstacle: Cylinder, spokes: [Spoke]) -> List<F64?> {
 
   List.filled_by(spokes.size, at => {
     if half_chords[at].is_nan() { return none }
-    setback = (half_chords[at] - rim[at].x) / sine
+    setback = (half_chords[at] - rim[at].x) / slope
 
     // The circle stands for an endless tube, and the line is endless too.
-    along = (offset + spokes[at].at(distances[at]) + @body.axis * setback).dot(obstacle.axis)
-    is_on_obstacle = -rounding <= along <= obstacle.length + rounding
-    if is_on_obstacle and setback <= @body.length { setback } else { none }
+    landing = @body.at(setback) + spokes[at].at(distances[at])
+    if obstacle.includes(landing) and setback <= @body.length { setback } else { none }
   })
 }
 

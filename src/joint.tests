@@ -66,3 +66,28 @@ test "a tall oval at a slant has its tip beyond the middle of the joint" {
   expect quarter_contacts(frame, :down_tube, :finish, [:head_tube])
     == [(-3.375, :head_tube), (19.111, :head_tube), (48.75, :head_tube), (19.111, :head_tube)]
 }
+
+test "a later tube is cut to fit an earlier one's oval" {
+  // The seat tube's front is now 10 from its center, so the top is at (10 + 15.9 * 0.6) / 0.8.
+  var frame = samples.square()
+  frame.seat_tube.tubing.ovals = [Oval { at: :bottom, tall: 20, wide: 40 }]
+  expect quarter_contacts(frame, :down_tube, :start, [:shell, :seat_tube])[0]
+    == (24.425, :seat_tube)
+
+  // At 40 by 38, it meets the sides of a thin tube too, at 20 * sqrt(1 - (4.5 / 19)²) / 0.8.
+  frame.seat_tube.tubing.ovals = [Oval { at: :bottom, tall: 40, wide: 38 }]
+  frame.down_tube.tubing.diameter = 10
+  expect quarter_contacts(frame, :down_tube, :start, [:shell, :seat_tube])[1]
+    == (24.289, :seat_tube)
+}
+
+test "a later tube is cut to fit the part of an oval that's beyond the middle of its joint" {
+  // The down tube's top side aims 70 / 0.8 above its joint, and the top tube's underside is 65
+  // above it. So they meet (87.5 - 65) / 0.75 from the head tube's center, which is 15 past a flat
+  // end.
+  var frame = samples.square()
+  frame.down_tube.tubing.ovals = [Oval { at: :front, tall: 140, wide: 20 }]
+  frame.top_tube.tubing.ovals = [Oval { at: :front, tall: 40, wide: 10 }]
+  expect quarter_contacts(frame, :top_tube, :finish, [:head_tube, :down_tube])[2]
+    == (30, :down_tube)
+}

@@ -12,8 +12,9 @@ import ./tracing { Miter }
 
 pub type Vector = Vec3<F64>
 
-// Its radii are half of how tall it is and half of how wide.
-pub data Rod { from: Vector, to: Vector, radii: Vec2<F64> }
+// Its radii are half of how tall it is and half of how wide. If it has a slant, the end at `from`
+// is sawn square to that direction, and not to the rod.
+pub data Rod { from: Vector, to: Vector, radii: Vec2<F64>, slant: Vector? = none }
 
 pub fn Rod.direction(self) -> Vector { (@to - @from) / (@to - @from).length() }
 pub fn Rod.greater_radius(self) -> F64 { max(@radii.x, @radii.y) }
@@ -112,6 +113,21 @@ pub fn half_rod(frame: Frame, tube: Tube, end: End) -> Rod {
   }
 }
 
+// A tube as a later one finds it. An oval half goes into its host all the way round, and no farther
+// than the host's middle.
+fn unfiled(frame: Frame, tube: Tube) -> List<Rod> {
+  if tubing(frame, tube).ovals.is_empty() { return [rod(frame, tube)] }
+
+  End.all.map(end => {
+    part = half_rod(frame, tube, end)
+    some(hub) = lands_on(tube)[Int(end)] else return part
+    (along, host) = (part.direction(), rod(frame, hub))
+    slant = along - host.direction() * along.dot(host.direction())
+    to_middle = (host.from - part.from).dot(slant) / along.dot(slant)
+    Rod { ..part, from: part.from + along * to_middle, slant }
+  })
+}
+
 fn stay(frame: Frame, tube: Tube, seat_top: Vector, seat: Vector) -> (Vector, Vector) {
   rear = frame.rear else panic("the frame has stays")
   out = vec3(0.0, if tube is :left_chainstay | :left_seatstay { 1.0 } else { -1.0 }, 0.0)
@@ -137,9 +153,14 @@ fn Rod.distance_from(self, point: Vector, heading: Vector, axes: Axes) -> F64 {
   if heading.cross(axis).length_squared() < 1e-18 or b * b < a * c { return F64.infinity() }
 
   root = (b * b - a * c).sqrt()
-  ends = [(@from - point).dot(axis), (@to - point).dot(axis)].map(gap => gap / heading.dot(axis))
-  enters = max(max((-b - root) / a, min(ends[0], ends[1])), 0.0)
-  leaves = min((-b + root) / a, max(ends[0], ends[1]))
+  var enters = max((-b - root) / a, 0.0), leaves = (-b + root) / a
+  for (end, inward) in [(@from, @slant else axis), (@to, -axis)] {
+    (inside_by, gain) = ((point - end).dot(inward), heading.dot(inward))
+    if gain > 0.0 { enters = max(enters, -inside_by / gain) }
+    if gain < 0.0 { leaves = min(leaves, -inside_by / gain) }
+    if gain == 0.0 and inside_by < 0.0 { return F64.infinity() }
+  }
+
   if enters <= leaves { enters } else { F64.infinity() }
 }
 
@@ -164,7 +185,7 @@ pub fn half(frame: Frame, tube: Tube, end: End) -> Half {
     body,
     tape: tape(body.radii),
     wall: F64(butt(frame, tube, end)?.wall else tubing(frame, tube).wall),
-    earlier: frame.order[..frame.order.find(tube) else 0].map(other => rod(frame, other)),
+    earlier: frame.order[..frame.order.find(tube) else 0].flat_map(other => unfiled(frame, other)),
   }
 }
 

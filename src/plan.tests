@@ -93,6 +93,45 @@ test "oval ends fit the model, whether they're tall, wide or nearly flat" {
   model.expect_frame_fits(frame, pieces(frame))
 }
 
+test "round and oval tubes fit the model where they're cut to fit earlier ovals" {
+  var frame = rough_road()
+  frame.tolerance = 0.05
+  frame.seat_tube.tubing.ovals = [Oval { at: :bottom, tall: 24, wide: 33 }]
+  frame.down_tube.tubing.ovals = [Oval { at: :front, tall: 40, wide: 27 }]
+  frame.top_tube.below_head_tube_top = 90
+  if edit frame.rear is some(rear) {
+    rear.chainstays.tubing.ovals = [Oval { at: :front, tall: 30, wide: 17 }]
+    rear.chainstays.offset = 7
+    rear.seatstays.tubing.ovals = [Oval { at: :top, tall: 24, wide: 12 }]
+    rear.seatstays.offset = 3
+  }
+
+  // In the second order, the stays give way the other way round, and the down tube gives way to
+  // all.
+  if each(false, true) {
+    frame.order[2..].reverse()
+    frame.order.sort_by(tube => tube.ends_on(:seat_tube))
+    frame.order.sort_by(tube => tube == :down_tube)
+  }
+
+  model.expect_frame_fits(frame, pieces(frame))
+}
+
+test "a tall oval doesn't come out through the far side of its host" {
+  // The stays' flat ends would stand out in front of the seat tube, and notch the top tube.
+  var frame = rough_road()
+  frame.top_tube.below_seat_tube_top = 75
+  frame.order = frame.order.sorted_by(tube => tube == :top_tube)
+  if edit frame.rear is some(rear) {
+    rear.seatstays.tubing.ovals = [Oval { at: :top, tall: 60, wide: 12 }]
+    rear.seatstays.below_seat_tube_top = 55
+  }
+
+  made = pieces(frame)
+  expect made[8].start?.touches == [Tube.seat_tube]
+  model.expect_frame_fits(frame, made)
+}
+
 // Steps up from the smallest frame. The ranges make the joints crowded as often as not.
 type Notch = Int where 0 <= it <= 10
 
