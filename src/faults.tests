@@ -1,9 +1,10 @@
 // The model's view of why a frame can't be made, from the rules in NOTES.md. Each measure is the
 // room to spare in millimeters, and is negative where the frame has that fault.
+import vectors { vec3 }
 import ./frame { Frame }
-import ./joint { Overhang }
+import ./joint { OvalHost, Overhang }
 import ./layout { BadGeometry }
-import ./model { Rod, Vector, bottom_near, lands_on, rod }
+import ./model { Rod, Vector, bottom_near, half_rod, lands_on, rod }
 import ./parts { End, Tube }
 import ./plan { UnfitStock }
 
@@ -24,9 +25,15 @@ fn top_tube_above_down_tube(frame: Frame) -> F64 {
   (rod(frame, :top_tube).to - rod(frame, :down_tube).to).dot(rod(frame, :head_tube).direction())
 }
 
+fn end_on(tube: Tube, hub: Tube) -> End {
+  if lands_on(tube)[0] == hub { :start } else { :finish }
+}
+
 fn width_to_spare(frame: Frame, tube: Tube, hub: Tube) -> F64 {
   offset = if tube is :left_seatstay | :right_seatstay { rod(frame, tube).to.y.abs() } else { 0.0 }
-  rod(frame, hub).radii.x - rod(frame, tube).radii.x - offset
+  (own, host) = (half_rod(frame, tube, end_on(tube, hub)), rod(frame, hub))
+  across = own.direction().cross(host.direction()).normalize() else vec3(0.0, 1.0, 0.0)
+  host.radii.x - own.half_breadth(across) - offset
 }
 
 fn distance_to_center_line(point: Vector, other: Rod) -> F64 {
@@ -36,43 +43,82 @@ fn distance_to_center_line(point: Vector, other: Rod) -> F64 {
   ).length()
 }
 
+// The half's solid, to the middle of its joint, or to an oval's tip if that's farther.
+fn solid(frame: Frame, tube: Tube, end: End) -> Rod {
+  part = half_rod(frame, tube, end)
+  some(hub) = lands_on(tube)[Int(end)] else return part
+  if model.oval(frame, tube, end) is none { return part }
+
+  (along, host) = (part.direction(), rod(frame, hub))
+  some(across) = along.cross(host.direction()).normalize() else return part
+  angle = along.dot(host.direction()).abs().acos()
+  room = host.radii.x - distance_to_center_line(part.from, endless(host))
+  past_middle = part.half_breadth(along.cross(across)) / angle.tan() - room / angle.sin()
+  Rod { ..part, from: part.from - along * past_middle.clamp(0.0, (host.to - host.from).length()) }
+}
+
+fn gap(own: Rod, theirs: Rod) -> F64 {
+  (_, distance) = bottom_near(0.5, 0.5, part => {
+    distance_to_center_line(own.from.mix(own.to, part.clamp(0.0, 1.0)), theirs)
+  })
+
+  // The search of space is slow, and isn't needed if the center lines are well apart.
+  at_least = distance - own.greater_radius() - theirs.greater_radius()
+  if at_least > 1.0 { at_least } else { 2.0 * own.gap_to(theirs) }
+}
+
 // How near the tube comes to the other, away from any joint of theirs.
 fn clearance(frame: Frame, tube: Tube, other: Tube) -> F64 {
   var least = F64.infinity()
   if other == tube or lands_on(other).has(tube) { return least }
 
-  (own, theirs) = (rod(frame, tube), rod(frame, other))
-  half_length = (own.to - own.from).length() / 2.0
   for at, hub in lands_on(tube) {
     if hub is some(shared_hub) and (other == shared_hub or lands_on(other).has(hub)) { continue }
 
-    (_, distance) = bottom_near(0.0, half_length, along => {
-      place = F64(at) * half_length + along.clamp(0.0, half_length)
-      distance_to_center_line(own.from + own.direction() * place, theirs)
-    })
-
-    // The search of space is slow, and isn't needed if the center lines are well apart.
-    at_least = distance - own.greater_radius() - theirs.greater_radius()
-    half = Rod { ..own, from: [own.from, own.to][at], to: (own.from + own.to) / 2.0 }
-    least = min(least, if at_least > 1.0 { at_least } else { 2.0 * half.gap_to(theirs) })
+    // A sliver of the other half stands for the step between the two.
+    rest = half_rod(frame, tube, End.all[1 - at])
+    step = Rod { ..rest, from: rest.to - rest.direction() * 0.001 }
+    for end in End.all {
+      theirs = solid(frame, other, end)
+      least = min(least, min(gap(solid(frame, tube, End.all[at]), theirs), gap(step, theirs)))
+    }
   }
 
   least
 }
 
+fn endless(part: Rod) -> Rod {
+  Rod { ..part, from: part.from - part.direction() * 1e7, to: part.to + part.direction() * 1e7 }
+}
+
 // How far from the ends of its host the tube's rim would land, if the host went on and on.
 fn landing_to_spare(frame: Frame, tube: Tube, hub: Tube) -> F64 {
-  end: End = if lands_on(tube)[0] == hub { :start } else { :finish }
-  half = model.half(frame, tube, end)
+  half = model.half(frame, tube, end_on(tube, hub))
   host = rod(frame, hub)
   axis = host.direction()
-  endless = Rod { ..host, from: host.from - axis * 1e7, to: host.to + axis * 1e7 }
   half.lowest(half.quarters(), around => {
-    (place, distance) = half.first_touch(endless, around)
+    (place, distance) = half.first_touch(endless(host), around)
     if distance == F64.infinity() { return -distance }
 
     landing = place + half.heading * distance
     min((landing - host.from).dot(axis), (host.to - landing).dot(axis))
+  })
+}
+
+// How far the tube's rim is above its host's oval half, or else how nearly that's in its way.
+fn round_host_to_spare(frame: Frame, tube: Tube, hub: Tube) -> F64 {
+  if model.oval(frame, hub, :start) is none { return F64.infinity() }
+
+  half = model.half(frame, tube, end_on(tube, hub))
+  oval = half_rod(frame, hub, :start)
+  half.lowest(half.quarters(), around => {
+    (_, to_round) = half.first_touch(endless(rod(frame, hub)), around)
+    rim = (half.surface(around).0 + half.heading * to_round - oval.to).dot(oval.direction())
+    (place, to_oval) = half.first_touch(endless(oval), around)
+    if to_oval == F64.infinity() { return rim }
+
+    above_oval = (place + half.heading * to_oval - oval.to).dot(oval.direction())
+    min(rim, max(above_oval, to_oval - to_round))
   })
 }
 
@@ -91,6 +137,7 @@ fn expect_no_fault(frame: Frame) {
       if not lands_on(tube).has(other) { continue }
       expect width_to_spare(frame, tube, other) >= -rounding
       expect landing_to_spare(frame, tube, other) >= -doubt
+      expect round_host_to_spare(frame, tube, other) >= -doubt
     }
   }
 }
@@ -107,6 +154,8 @@ pub fn expect_right_verdict(frame: Frame) -> Str? {
       BadGeometry(:collision(tube, other)) => ("collision", clearance(frame, tube, other) < doubt)
       Overhang { tube, hub } =>
         ("overhang", lands_on(tube).has(hub) and landing_to_spare(frame, tube, hub) < doubt)
+      OvalHost { tube, hub } =>
+        ("oval host", lands_on(tube).has(hub) and round_host_to_spare(frame, tube, hub) < doubt)
       UnfitStock(unfit) => ("stock", model.stock_to_spare(frame, unfit.tube) <= doubt)
       else => ("order", false)
     }

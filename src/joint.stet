@@ -18,6 +18,12 @@ Overhang is Shown {
   fn text(self) -> Text { "{@tube.name} runs off the end of {@hub.name}" }
 }
 
+pub data OvalHost { tube: Tube, hub: Tube }
+
+OvalHost is Shown {
+  fn text(self) -> Text { "{@tube.name} would touch the oval half of {@hub.name}" }
+}
+
 // An earlier tube's unfiled shape. It begins at a plane, in place of the solid's own start.
 data Obstacle { tube: Tube, solid: Cylinder, plane_point: Vector, plane_normal: Vector }
 
@@ -34,6 +40,12 @@ fn Obstacle.new(layout: Layout, tube: Tube, hub: Tube) -> Obstacle {
   Obstacle { tube, solid, plane_point: around.start, plane_normal: away }
 }
 
+// The only end of a host that can be oval is the seat tube's bottom, which is its start.
+fn Obstacle.oval_half(layout: Layout, hub: Tube) -> Obstacle? {
+  if not layout.is_oval(hub, :start) { return none }
+  Obstacle { ..Obstacle.new(layout, hub, hub), solid: layout.half(hub, :start) }
+}
+
 // Whether a place on the endless tube is really on the obstacle.
 fn Obstacle.includes(self, place: Vector) -> Bool {
   (place - @plane_point).dot(@plane_normal) >= -rounding
@@ -47,6 +59,7 @@ pub type Joint {
   pub readonly wall: F64,
   seam: Vector,
   obstacles: List<Obstacle>,
+  oval_half: Obstacle?,  // The host's, which this end has to stay clear of.
 }
   claim @is_cut_to_fit(@hub)
 
@@ -73,6 +86,7 @@ pub fn Joint.new(layout: Layout, tube: Tube, end: End, wall: F64, earlier: [Tube
     wall,
     seam: seam / cylinder.length_of(seam),
     obstacles: earlier.map(other => Obstacle.new(layout, other, hub)),
+    oval_half: Obstacle.oval_half(layout, hub),
   }
 }
 
@@ -133,6 +147,7 @@ pub fn Joint.contacts(self, bearings: [Bearing]) -> List<Contact> {
     against = obstacle.tube
     for at, hit in @setbacks(obstacle, spokes) {
       if hit is some(setback) {
+        if against == @hub { @check_host_is_round(spokes[at], setback) }
         if setback > contacts[at].setback { contacts[at] = Contact { setback, against } }
       } else if against == @hub {
         fail Overhang { tube: @tube, hub: @hub }
@@ -140,7 +155,24 @@ pub fn Joint.contacts(self, bearings: [Bearing]) -> List<Contact> {
     }
   }
 
+  // An oval that's larger than the rest of the host can be in the way of a tube that lands above
+  // it.
+  if @oval_half is some(oval) {
+    for at, hit in @setbacks(oval, spokes) {
+      if hit is some(setback) and setback > contacts[at].setback {
+        fail OvalHost { tube: @tube, hub: @hub }
+      }
+    }
+  }
+
   contacts
+}
+
+// No part of the rim may be level with the host's oval half. Its outside reaches the lowest.
+fn Joint.check_host_is_round(self, spoke: Spoke, setback: F64) {
+  if @oval_half is some(oval) and oval.includes(@body.at(setback) + spoke.at(spoke.length)) {
+    fail OvalHost { tube: @tube, hub: @hub }
+  }
 }
 
 // Returns the setback that clears one obstacle at each spoke, or none where the wall misses it.

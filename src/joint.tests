@@ -91,3 +91,22 @@ test "a later tube is cut to fit the part of an oval that's beyond the middle of
   expect quarter_contacts(frame, :top_tube, :finish, [:head_tube, :down_tube])[2]
     == (30, :down_tube)
 }
+
+test "a rim has to stay above the oval half of its host, even if that oval is a circle" {
+  // The seat tube's middle is just below the level top tube's underside, which is 375 up, or at it.
+  var frame = samples.square()
+  (tall, wide) = each((Mm(24), Mm(33)), (28.6, 28.6), (40, 20))
+  frame.seat_tube.tubing.ovals = [Oval { at: :bottom, tall, wide }]
+  frame.top_tube.tubing.diameter = 20
+  space = each(Mm(0.001), 0)
+  frame.seat_tube.length = (375 - space) * 2
+  frame.top_tube.below_seat_tube_top = frame.seat_tube.length - 385
+  if space > 0 {
+    expect quarter_contacts(frame, :top_tube, :start, [:seat_tube])[2] == (14.3, :seat_tube)
+  } else {
+    expect quarter_contacts(frame, :top_tube, :start, [:seat_tube]) fails OvalHost {
+      tube: :top_tube,
+      hub: :seat_tube,
+    }
+  }
+}

@@ -28,6 +28,11 @@ fn Rod.axes(self) -> Axes {
   Axes { along, tall, wide: along.cross(tall) }
 }
 
+// Half of the rod's breadth, in a direction that's square to it.
+pub fn Rod.half_breadth(self, across: Vector) -> F64 {
+  (@radii.x * across.dot(@axes().tall)).hypot(@radii.y * across.dot(@axes().wide))
+}
+
 // An arrow as it's seen from the rod's end, on a scale that puts the rod's outside at 1.
 fn Rod.seen_end_on(self, arrow: Vector, axes: Axes) -> Vec2<F64> {
   vec2(arrow.dot(axes.tall) / @radii.x, arrow.dot(axes.wide) / @radii.y)
@@ -213,7 +218,7 @@ fn Half.angle_at(self, around: F64) -> F64 {
 
 // Returns the place under the paper, level with the tube's middle, and the way that it faces. The
 // paper's printed side is outward, and its top edge is toward the end.
-fn Half.surface(self, around: F64) -> (Vector, Vector) {
+pub fn Half.surface(self, around: F64) -> (Vector, Vector) {
   angle = @angle_at(around)
   (tall, wide) = (@seam * @body.radii.x, @heading.cross(@seam) * @body.radii.y)
   rightward = wide * angle.cos() - tall * angle.sin()

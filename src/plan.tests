@@ -357,15 +357,24 @@ test "a frame with mistyped dimensions is refused for a real fault, or else stil
 }
 
 // A dimension of the road frame, a value that can be made, and one that has the fault.
-table Limit         | good: Mm | bad: Mm | fault: Str {
-  dropped_top_tube  | 400      | 530     | "collision"
-  short_dropouts    | 30       | 0       | "collision"
-  raised_top_tube   | 25       | 0       | "overhang"
-  lowered_down_tube | 40       | 0       | "overhang"
-  spread_chainstays | 20       | 40      | "overhang"
-  spread_seatstays  | 6        | 10      | "too wide"
-  lowered_top_tube  | 100      | 120     | "tubes cross"
-  greater_min_butt  | 40       | 200     | "stock"
+table Limit             | good: Mm | bad: Mm | fault: Str {
+  dropped_top_tube      | 400      | 530     | "collision"
+  short_dropouts        | 30       | 0       | "collision"
+  raised_top_tube       | 25       | 0       | "overhang"
+  lowered_down_tube     | 40       | 0       | "overhang"
+  spread_chainstays     | 20       | 40      | "overhang"
+  spread_seatstays      | 6        | 10      | "too wide"
+  lowered_top_tube      | 100      | 120     | "tubes cross"
+  greater_min_butt      | 40       | 200     | "stock"
+  top_tube_near_oval    | 200      | 300     | "oval host"
+  seatstays_near_oval   | 150      | 260     | "oval host"
+  taller_oval_host      | 28.6     | 40      | "oval host"
+  wider_oval            | 20       | 40      | "too wide"
+  taller_oval_seatstays | 16       | 60      | "too wide"
+  taller_oval           | 30       | 60      | "overhang"
+  wider_oval_chainstays | 17       | 40      | "overhang"
+  dropped_oval_top_tube | 400      | 530     | "collision"
+  oval_butt             | 40       | 200     | "stock"
 }
 
 fn Limit.frame(self, value: Mm) -> Frame {
@@ -385,10 +394,38 @@ fn Limit.frame(self, value: Mm) -> Frame {
       frame.down_tube.tubing = samples.road().down_tube.tubing
       frame.min_butt = value
     }
+    :top_tube_near_oval => {
+      frame.seat_tube.tubing.ovals = one_oval(:bottom, 24, 33)
+      frame.top_tube.below_seat_tube_top = value
+    }
+    :seatstays_near_oval => {
+      frame.seat_tube.tubing.ovals = one_oval(:bottom, 24, 33)
+      rear.seatstays.below_seat_tube_top = value
+    }
+    :taller_oval_host => {
+      frame.seat_tube.tubing.ovals = one_oval(:bottom, value, 33)
+      rear.seatstays.below_seat_tube_top = 258  // They land just above the oval.
+    }
+    :wider_oval => frame.down_tube.tubing.ovals = one_oval(:front, 30, value)
+    :taller_oval_seatstays => rear.seatstays.tubing.ovals = one_oval(:top, value, 16)
+    :taller_oval => frame.top_tube.tubing.ovals = one_oval(:front, value, 20)
+    :wider_oval_chainstays => rear.chainstays.tubing.ovals = one_oval(:front, 30, value)
+    :dropped_oval_top_tube => {
+      frame.top_tube.tubing.ovals = one_oval(:rear, 40, 20)
+      frame.down_tube.tubing.ovals = one_oval(:rear, 24, 38)
+      frame.top_tube.below_seat_tube_top = value
+    }
+    :oval_butt => {
+      frame.down_tube.tubing = samples.road().down_tube.tubing
+      frame.down_tube.tubing.ovals = one_oval(:front, 40, 24)
+      frame.min_butt = value
+    }
   }
 
   frame
 }
+
+fn one_oval(at: Side, tall: Mm, wide: Mm) -> List<Oval> { [Oval { at, tall, wide }] }
 
 fn can_be_made(frame: Frame) -> Bool {
   _ = pieces(frame) catch _ { return false }
