@@ -8,7 +8,7 @@ Turns a bicycle frame's dimensions into tube lengths and wraparound cutting temp
 It exits with 1 if the frame can't be made, 2 if the input is wrong, and 3 if the output was lost.
 
 ## Describing a frame
-Start from [examples/road.json](examples/road.json). Lengths are in millimeters, with up to three decimal places, and are measured along center lines. Tubes are round and straight.
+Start from [examples/road.json](examples/road.json). Lengths are in millimeters, with up to three decimal places, and are measured along center lines. Tubes are straight, and round unless an end has an oval, as in [examples/oval_chainstays.json](examples/oval_chainstays.json).
 
 | Field | Meaning |
 |-|-|
@@ -21,14 +21,16 @@ Start from [examples/road.json](examples/road.json). Lengths are in millimeters,
 | `down_tube`, `top_tube` | Where it meets each upright: `above_head_tube_bottom`, `below_head_tube_top` and `below_seat_tube_top` |
 | `rear` | Optional. `axle_distance` is from the bottom bracket to the axle, seen from the side. `drop` is how far the axle is above the bottom bracket. `spacing` is how far apart the left and right stays' center lines are at the axle |
 | `rear.chainstays`, `rear.seatstays` | Each stay aims at the axle from `offset` beside the frame's middle, and stops `dropout` short of it. The seatstays start `below_seat_tube_top` |
-| `tubing` | Each tube's outside `diameter` and its `wall`, and optionally its `stock` |
+| `tubing` | Each tube's outside `diameter` and its `wall`, and optionally its `stock` and `ovals` |
 | `stock` | The `length` as bought, and its `butts`. Each has a `length`, a `wall`, and the end that it's `at`: `bottom` or `top` for the uprights and seatstays, `left` or `right` for the shell, and otherwise `rear` or `front` |
+| `ovals` | Up to one for each mitered end. Each has the end that it's `at`, as a butt does, and the size of its outside: `wide` between its left and right marks, and `tall` between the other two. It holds for the nearer half of the tube. The sizes may be equal, for a tapered stay. The wall at that end must be thinner than the smaller size squared, over twice the larger |
 
 ## Using a template
 Wrap it printed side out, with the curve toward the end of the tube, and file straight through the wall. The cut allows for the wall, so it needs no bevel.
 
 - `around` is measured rightward from the seam, and `height` up from the *base line*, a ring through the deepest point of the cut. A square end is its own base line.
 - Four marks name the sides of the tube as the rider sees them. Line up the marks of the same name at the two ends.
+- On an oval end, set the marks on the oval's axes. `around` is the true distance along its outside, so the paper is as wide as its perimeter. File square to the surface.
 - The cut list gives the distance between the two base lines, and between the two cuts along each mark.
 - For a tube with `stock`, it says how much to saw off each end to reach the tips.
 

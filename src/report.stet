@@ -21,9 +21,9 @@ pub fn text(pieces: [Piece]) -> Text {
   report
 }
 
-pub fn heading(piece: Piece) -> Text {
-  "{piece.tube.name}, {piece.tubing.diameter.text().without_trailing_zeros()} diameter"
-}
+pub fn heading(piece: Piece) -> Text { "{piece.tube.name}, {size(piece.tubing.diameter)} diameter" }
+
+fn size(across: Mm) -> Text { across.text().without_trailing_zeros() }
 
 pub fn end_name(piece: Piece, end: End) -> Text {
   "{piece.tube.name}, {piece.tube.side_of(end).name} end"
@@ -51,6 +51,11 @@ pub fn instructions(piece: Piece) -> List<(Text, Text)> {
 
   for end in End.all {
     rows.push(("{piece.tube.side_of(end).name} end", cut(piece, end)))
+  }
+
+  for side in [piece.tube.start, piece.tube.finish] {
+    some(oval) = piece.tubing.oval_at(side) else continue
+    rows.push(("oval, {side.name}", "{size(oval.tall)} tall, {size(oval.wide)} wide"))
   }
 
   if piece.trim is some(trim) {

@@ -1,3 +1,4 @@
+import ./frame { Oval }
 import ./samples
 import ./template { Point }
 
@@ -45,6 +46,18 @@ test "a butted tube's instructions say where to saw the stock" {
     ("butt remaining, bottom", "114.847"),
     ("saw off stock, top", "109.847"),
   ]
+}
+
+test "ovals are listed after the two ends, in the same order" {
+  var frame = samples.road()
+  frame.down_tube.tubing.ovals = [
+    Oval { at: :front, tall: 36.5, wide: 27 },
+    Oval { at: :rear, tall: 30, wide: 36.125 },
+  ]
+  rows = instructions(plan.pieces(frame)[3])
+  expect rows[7].0 == "front end" and rows[10].0 == "saw off stock, rear"
+  expect rows[8..10]
+    == [("oval, rear", "30 tall, 36.125 wide"), ("oval, front", "36.5 tall, 27 wide")]
 }
 
 fn read_point(line: Str) -> Point {

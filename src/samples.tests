@@ -2,6 +2,7 @@
 import ./frame { Frame }
 
 pub const road_json: Str = embed "../examples/road.json"
+pub const oval_chainstays_json: Str = embed "../examples/oval_chainstays.json"
 
 pub fn road() -> Frame {
   frame.read(road_json) catch e { panic("the example is valid: {e}") }

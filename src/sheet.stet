@@ -15,7 +15,13 @@ const skirt: Mm = 20
 // Room around a drawing, so that its outermost lines aren't clipped.
 const margin: Mm = 2
 
+const about_ovals: Html = """
+   On an oval end, set the marks on the oval's axes: the left and right marks across
+  its width, and the other two across its height.
+  """
+
 pub fn page(pieces: [Piece]) -> Html {
+  ovals: Html = if pieces.all(piece => piece.tubing.ovals.is_empty()) { "" } else { about_ovals }
   sections = pieces.map(piece => section(piece))
   """
     <!doctype html>
@@ -25,7 +31,7 @@ pub fn page(pieces: [Piece]) -> Html {
     <h1>Tube cutting templates</h1>
     <p>Print at 100%, and check that the bar below is 100 mm long. Cut each template out, and wrap it
     printed side out with the curve toward the end of the tube. Keep a tube's two seams in line, and
-    file straight through the wall. Lengths are in millimeters.</p>
+    file straight through the wall. Lengths are in millimeters.{ovals}</p>
     <div class="scale"></div>
     {sections}
     """

@@ -1,3 +1,4 @@
+import ./frame
 import ./samples
 
 // These are the points that report.tests prints.
@@ -51,4 +52,12 @@ test "each tube's section has its whole cut list, and its own templates with eve
 
     expect blocks.size == 1 + drawings
   }
+}
+
+test "the page lists each oval, and says how to set its marks" {
+  drawn = page(plan.pieces(frame.read(samples.oval_chainstays_json))).into_text()
+  expect drawn.count("<tr><td>oval, front</td><td>30 tall, 17 wide</td></tr>") == 2
+  expect drawn.count(`<line class="base" x1="0" y1="0" x2="75.246"`) == 2
+  expect drawn.contains("millimeters. On an oval end, set the marks on the oval's axes")
+  expect not page(plan.pieces(samples.road())).into_text().contains("oval")
 }
