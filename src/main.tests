@@ -1,6 +1,9 @@
 // These tests run the real main, and the real C code, on a simulated machine.
+import json
 import server/scenarios { CommandResult, run_command }
-import ./samples { road_json, road_json_with }
+import ./frame { Butt, Frame, Oval, Stock, Tubing }
+import ./mm { Mm }
+import ./samples { oval_chainstays_json, road_json, road_json_with }
 
 fn with_tool(scene: fn()) {
   scenarios.run(main, autostart: false, files: [("road.json", road_json)], scene)
@@ -109,4 +112,85 @@ test "every other refusal names the tube and its fault" with scenarios {
   with_tool(() => {
     expect run_command("", input: road_json_with(piece, replacement)) == refusal(1, message)
   })
+}
+
+test "the example with oval chainstays is made" with scenarios {
+  with_tool(() => {
+    printed = run_command("", input: oval_chainstays_json)
+    expect printed.exit_code == 0 and printed.stdout.count("TEMPLATE") == 9
+    expect printed.stdout.count("  oval, front             30 tall, 17 wide\n") == 2
+  })
+}
+
+fn expect_refusal(design: Frame, exit_code: u8, message: Str) {
+  with_tool(() => {
+    expect run_command("", input: json.encode(design)) == refusal(exit_code, message)
+  })
+}
+
+fn main_triangle() -> Frame {
+  var design = samples.road()
+  design.rear = none
+  design.order.truncate(5)
+  design
+}
+
+fn with_chainstays(offset: Mm, tubing: Tubing) -> Frame {
+  var design = samples.road()
+  edit rear = design.rear else panic("the road frame has stays")
+  rear.chainstays.offset = offset
+  rear.chainstays.tubing = tubing
+  design
+}
+
+test "an oval that's wider than its host exits with 1" with scenarios {
+  var design = main_triangle()
+  design.top_tube.tubing = Tubing {
+    diameter: 31.8,
+    wall: 0.6,
+    ovals: [Oval { at: :rear, tall: 35, wide: 28.601 }],
+  }
+
+  expect_refusal(design, 1, "top_tube sticks out past the sides of seat_tube")
+}
+
+test "an oval cut that would leave too little butt exits with 1" with scenarios {
+  tubing = Tubing {
+    diameter: 12.5,
+    wall: 0.8,
+    stock: Stock { length: 420, butts: [Butt { at: :front, length: 46, wall: 1 }] },
+    ovals: [Oval { at: :front, tall: 30, wide: 17 }],
+  }
+
+  expect_refusal(
+    with_chainstays(19, tubing),
+    1,
+    "the cut would leave 39.213 of left_chainstay's front butt, and min_butt is 40.000",
+  )
+}
+
+test "a tube that would touch the seat tube's oval half exits with 1" with scenarios {
+  var design = main_triangle()
+  design.seat_tube.tubing.ovals = [Oval { at: :bottom, tall: 24, wide: 33 }]
+  design.top_tube.below_seat_tube_top = 265
+  design.top_tube.tubing = Tubing { diameter: 25.4, wall: 0.6 }
+  expect_refusal(design, 1, "top_tube would touch the oval half of seat_tube")
+}
+
+test "an oval at a square end exits with 2" with scenarios {
+  tubing = Tubing { diameter: 12.5, wall: 0.8, ovals: [Oval { at: :rear, tall: 30, wide: 17 }] }
+  expect_refusal(
+    with_chainstays(20, tubing),
+    2,
+    "left_chainstay has an oval at rear, but that end is square",
+  )
+}
+
+test "a wall that's as thick as its oval's tightest radius exits with 2" with scenarios {
+  tubing = Tubing { diameter: 12.5, wall: 2.4, ovals: [Oval { at: :front, tall: 30, wide: 12 }] }
+  expect_refusal(
+    with_chainstays(20, tubing),
+    2,
+    "left_chainstay's front wall is 2.400, but must be thinner than its oval's tightest radius, 2.400",
+  )
 }

@@ -1,0 +1,419 @@
+// The owner's own plans for frames with ovals. Their tolerance is so loose that only the marks are
+// printed.
+import ./frame { Frame, Oval, Tubing }
+import ./plan
+import ./report
+import ./samples
+
+fn rough_road() -> Frame {
+  var road = samples.road()
+  road.tolerance = 50
+  road.top_tube.below_seat_tube_top = 30
+  road
+}
+
+fn main_triangle() -> Frame {
+  var road = rough_road()
+  road.rear = none
+  road.order.truncate(5)
+  road
+}
+
+test "oval chainstays and tapered seatstays" {
+  var road = rough_road()
+  edit rear = road.rear else panic("the road frame has stays")
+  rear.chainstays.dropout = 13
+  rear.chainstays.tubing = Tubing {
+    diameter: 12.5,
+    wall: 0.8,
+    ovals: [Oval { at: :front, tall: 30, wide: 17 }],
+  }
+
+  rear.seatstays.dropout = 13
+  rear.seatstays.tubing = Tubing {
+    diameter: 11,
+    wall: 0.7,
+    ovals: [Oval { at: :top, tall: 16, wide: 16 }],
+  }
+
+  expect report.text(plan.pieces(road)) == """
+    CUT LIST, in millimeters
+
+    shell, 40 diameter
+      length, tip to tip      68.000
+      right end               square
+      left end                square
+
+    head_tube, 36 diameter
+      length, tip to tip      150.000
+      bottom end              square
+      top end                 square
+
+    seat_tube, 28.6 diameter
+      length, tip to tip      525.153
+      between base lines      520.000
+      between cuts, rear      525.153
+      between cuts, left      520.000
+      between cuts, front     525.153
+      between cuts, right     520.000
+      bottom end              mitered to shell
+      top end                 square
+      saw off stock, bottom   0.000
+      butt remaining, bottom  114.847
+      saw off stock, top      109.847
+
+    down_tube, 31.8 diameter
+      length, tip to tip      594.237
+      between base lines      560.687
+      between cuts, top       578.927
+      between cuts, left      585.780
+      between cuts, bottom    573.794
+      between cuts, right     585.780
+      rear end                mitered to shell and seat_tube
+      front end               mitered to head_tube
+      saw off stock, rear     51.549
+      butt remaining, rear    75.344
+      saw off stock, front    4.214
+      butt remaining, front   75.343
+
+    top_tube, 28.6 diameter
+      length, tip to tip      522.595
+      between base lines      500.280
+      between cuts, top       505.931
+      between cuts, left      522.234
+      between cuts, bottom    506.184
+      between cuts, right     522.234
+      rear end                mitered to seat_tube
+      front end               mitered to head_tube
+      saw off stock, rear     57.077
+      butt remaining, rear    60.140
+      saw off stock, front    20.328
+      butt remaining, front   60.140
+
+    left_chainstay, 12.5 diameter
+      length, tip to tip      390.615
+      between base lines      383.650
+      between cuts, top       390.589
+      between cuts, left      383.650
+      between cuts, bottom    390.589
+      between cuts, right     385.524
+      rear end                square
+      front end               mitered to shell
+      oval, front             30 tall, 17 wide
+
+    right_chainstay, 12.5 diameter
+      length, tip to tip      390.615
+      between base lines      383.650
+      between cuts, top       390.589
+      between cuts, left      385.524
+      between cuts, bottom    390.589
+      between cuts, right     383.650
+      rear end                square
+      front end               mitered to shell
+      oval, front             30 tall, 17 wide
+
+    left_seatstay, 11 diameter
+      length, tip to tip      471.559
+      between base lines      453.512
+      between cuts, rear      466.494
+      between cuts, left      471.235
+      between cuts, front     454.890
+      between cuts, right     458.701
+      bottom end              square
+      top end                 mitered to seat_tube
+      oval, top               16 tall, 16 wide
+
+    right_seatstay, 11 diameter
+      length, tip to tip      471.559
+      between base lines      453.512
+      between cuts, rear      466.494
+      between cuts, left      458.701
+      between cuts, front     454.890
+      between cuts, right     471.235
+      bottom end              square
+      top end                 mitered to seat_tube
+      oval, top               16 tall, 16 wide
+
+    TEMPLATE for seat_tube, bottom end
+        around    height  mark
+         0.000     5.153  rear
+        22.462     0.000  left
+        44.925     5.153  front
+        67.387     0.000  right
+        89.850     5.153  rear
+
+    TEMPLATE for down_tube, rear end
+        around    height  mark
+         0.000     0.000  top
+        24.976     6.221  left
+        49.951    13.107  bottom
+        74.927     6.221  right
+        99.903     0.000  top
+
+    TEMPLATE for down_tube, front end
+        around    height  mark
+         0.000    18.240  top
+        24.976    18.872  right
+        49.951     0.000  bottom
+        74.927    18.872  left
+        99.903    18.240  top
+
+    TEMPLATE for top_tube, rear end
+        around    height  mark
+         0.000     5.651  top
+        22.462    12.687  left
+        44.925     0.000  bottom
+        67.387    12.687  right
+        89.850     5.651  top
+
+    TEMPLATE for top_tube, front end
+        around    height  mark
+         0.000     0.000  top
+        22.462     9.267  right
+        44.925     5.904  bottom
+        67.387     9.267  left
+        89.850     0.000  top
+
+    TEMPLATE for left_chainstay, front end
+        around    height  mark
+         0.000     6.939  top
+        18.812     1.874  right
+        37.623     6.939  bottom
+        56.435     0.000  left
+        75.246     6.939  top
+
+    TEMPLATE for right_chainstay, front end
+        around    height  mark
+         0.000     6.939  top
+        18.812     0.000  right
+        37.623     6.939  bottom
+        56.435     1.874  left
+        75.246     6.939  top
+
+    TEMPLATE for left_seatstay, top end
+        around    height  mark
+         0.000    12.982  rear
+        12.566     5.189  right
+        25.133     1.378  front
+        37.699    17.723  left
+        50.265    12.982  rear
+
+    TEMPLATE for right_seatstay, top end
+        around    height  mark
+         0.000    12.982  rear
+        12.566    17.723  right
+        25.133     1.378  front
+        37.699     5.189  left
+        50.265    12.982  rear
+
+    """
+}
+
+test "a down tube that's oval at both ends, cut to fit an oval seat tube" {
+  var road = main_triangle()
+  road.seat_tube.tubing.ovals = [Oval { at: :bottom, tall: 24, wide: 33 }]
+  road.down_tube.tubing.ovals = [
+    Oval { at: :front, tall: 36, wide: 27 },
+    Oval { at: :rear, tall: 27, wide: 36 },
+  ]
+  expect report.text(plan.pieces(road)) == """
+    CUT LIST, in millimeters
+
+    shell, 40 diameter
+      length, tip to tip      68.000
+      right end               square
+      left end                square
+
+    head_tube, 36 diameter
+      length, tip to tip      150.000
+      bottom end              square
+      top end                 square
+
+    seat_tube, 28.6 diameter
+      length, tip to tip      523.363
+      between base lines      520.000
+      between cuts, rear      523.363
+      between cuts, left      520.000
+      between cuts, front     523.363
+      between cuts, right     520.000
+      bottom end              mitered to shell
+      top end                 square
+      oval, bottom            24 tall, 33 wide
+      saw off stock, bottom   0.000
+      butt remaining, bottom  116.637
+      saw off stock, top      111.637
+
+    down_tube, 31.8 diameter
+      length, tip to tip      590.939
+      between base lines      563.575
+      between cuts, top       584.286
+      between cuts, left      582.349
+      between cuts, bottom    570.223
+      between cuts, right     582.349
+      rear end                mitered to shell and seat_tube
+      front end               mitered to head_tube
+      oval, rear              27 tall, 36 wide
+      oval, front             36 tall, 27 wide
+      saw off stock, rear     56.564
+      butt remaining, rear    76.788
+      saw off stock, front    2.497
+      butt remaining, front   76.787
+
+    top_tube, 28.6 diameter
+      length, tip to tip      522.595
+      between base lines      500.280
+      between cuts, top       505.931
+      between cuts, left      522.234
+      between cuts, bottom    506.184
+      between cuts, right     522.234
+      rear end                mitered to seat_tube
+      front end               mitered to head_tube
+      saw off stock, rear     57.077
+      butt remaining, rear    60.140
+      saw off stock, front    20.328
+      butt remaining, front   60.140
+
+    TEMPLATE for seat_tube, bottom end
+        around    height  mark
+         0.000     3.363  rear
+        22.524     0.000  left
+        45.047     3.363  front
+        67.571     0.000  right
+        90.094     3.363  rear
+
+    TEMPLATE for down_tube, rear end
+        around    height  mark
+         0.000     0.000  top
+        24.866     2.098  left
+        49.733     6.648  bottom
+        74.599     2.098  right
+        99.466     0.000  top
+
+    TEMPLATE for down_tube, front end
+        around    height  mark
+         0.000    20.711  top
+        24.866    16.676  right
+        49.733     0.000  bottom
+        74.599    16.676  left
+        99.466    20.711  top
+
+    TEMPLATE for top_tube, rear end
+        around    height  mark
+         0.000     5.651  top
+        22.462    12.687  left
+        44.925     0.000  bottom
+        67.387    12.687  right
+        89.850     5.651  top
+
+    TEMPLATE for top_tube, front end
+        around    height  mark
+         0.000     0.000  top
+        22.462     9.267  right
+        44.925     5.904  bottom
+        67.387     9.267  left
+        89.850     0.000  top
+
+    """
+}
+
+test "an oversize top tube, squeezed to the width of the seat tube" {
+  var road = main_triangle()
+  road.top_tube.tubing = Tubing {
+    diameter: 31.8,
+    wall: 0.6,
+    ovals: [Oval { at: :rear, tall: 35, wide: 28.6 }],
+  }
+
+  expect report.text(plan.pieces(road)) == """
+    CUT LIST, in millimeters
+
+    shell, 40 diameter
+      length, tip to tip      68.000
+      right end               square
+      left end                square
+
+    head_tube, 36 diameter
+      length, tip to tip      150.000
+      bottom end              square
+      top end                 square
+
+    seat_tube, 28.6 diameter
+      length, tip to tip      525.153
+      between base lines      520.000
+      between cuts, rear      525.153
+      between cuts, left      520.000
+      between cuts, front     525.153
+      between cuts, right     520.000
+      bottom end              mitered to shell
+      top end                 square
+      saw off stock, bottom   0.000
+      butt remaining, bottom  114.847
+      saw off stock, top      109.847
+
+    down_tube, 31.8 diameter
+      length, tip to tip      594.237
+      between base lines      560.687
+      between cuts, top       578.927
+      between cuts, left      585.780
+      between cuts, bottom    573.794
+      between cuts, right     585.780
+      rear end                mitered to shell and seat_tube
+      front end               mitered to head_tube
+      saw off stock, rear     51.549
+      butt remaining, rear    75.344
+      saw off stock, front    4.214
+      butt remaining, front   75.343
+
+    top_tube, 31.8 diameter
+      length, tip to tip      525.681
+      between base lines      499.290
+      between cuts, top       506.282
+      between cuts, left      525.341
+      between cuts, bottom    505.916
+      between cuts, right     525.341
+      rear end                mitered to seat_tube
+      front end               mitered to head_tube
+      oval, rear              35 tall, 28.6 wide
+
+    TEMPLATE for seat_tube, bottom end
+        around    height  mark
+         0.000     5.153  rear
+        22.462     0.000  left
+        44.925     5.153  front
+        67.387     0.000  right
+        89.850     5.153  rear
+
+    TEMPLATE for down_tube, rear end
+        around    height  mark
+         0.000     0.000  top
+        24.976     6.221  left
+        49.951    13.107  bottom
+        74.927     6.221  right
+        99.903     0.000  top
+
+    TEMPLATE for down_tube, front end
+        around    height  mark
+         0.000    18.240  top
+        24.976    18.872  right
+        49.951     0.000  bottom
+        74.927    18.872  left
+        99.903    18.240  top
+
+    TEMPLATE for top_tube, rear end
+        around    height  mark
+         0.000     6.992  top
+        25.039    13.967  left
+        50.078     0.000  bottom
+        75.117    13.967  right
+       100.156     6.992  top
+
+    TEMPLATE for top_tube, front end
+        around    height  mark
+         0.000     0.000  top
+        24.976    12.084  right
+        49.951     6.626  bottom
+        74.927    12.084  left
+        99.903     0.000  top
+
+    """
+}
