@@ -267,6 +267,50 @@ test "any tube is cut safely from any stock, unless the model can't do that eith
   expect faults.expect_right_verdict(frame) is none | some("stock")
 }
 
+// An oval for one end of a tube, with each size from 40% to 140% of the tube's diameter.
+data Squeeze { tall: Notch, wide: Notch }
+
+fn Squeeze.oval(self, at: Side, diameter: Mm) -> Oval {
+  [tall, wide] = [@tall, @wide].map(
+    step => scaled(diameter, [0, -20, 10, -30, 20, -10, -40, 30, -50, 40, -60][step]).clamp(1, 500)
+  ) else panic("there are two sizes")
+  Oval { at, tall, wide }
+}
+
+const mitered_ends: [(Tube, Side); 7] = [
+  (:seat_tube, :bottom),
+  (:down_tube, :rear),
+  (:down_tube, :front),
+  (:top_tube, :rear),
+  (:top_tube, :front),
+  (:left_chainstay, :front),
+  (:left_seatstay, :top),
+]
+
+// Leaves an end round if its wall is too thick for the oval, as frame.read would refuse that.
+fn squeeze_ends(edit frame: Frame, squeezes: [Squeeze?; 7]) {
+  for at, (tube, side) in mitered_ends {
+    some(squeeze) = squeezes[at] else continue
+    had = frame.tubing(tube)
+    oval = squeeze.oval(side, had.diameter)
+    (smaller, larger) = (min(oval.tall, oval.wide), max(oval.tall, oval.wide))
+    if had.wall_at(side).units * 2 * larger.units >= smaller.units * smaller.units { continue }
+    change_tubing(edit frame, tube, _ => Tubing { ..had, ovals: had.ovals + [oval] })
+  }
+}
+
+test "frames with any ovals and stock, in any order, fit the model or have the fault that's named" (
+  design: Design,
+  squeezes: [Squeeze?; 7],
+  purchase: Purchase?,
+) {
+  set_time_limit(300s)
+  var frame = design.frame()
+  if purchase is some(bought) { bought.apply(edit frame) }
+  squeeze_ends(edit frame, squeezes)
+  _ = faults.expect_right_verdict(frame)
+}
+
 // With no stock, a tube can be any length.
 fn rough_road() -> Frame {
   var frame = samples.road()
@@ -353,6 +397,18 @@ test "a frame with mistyped dimensions is refused for a real fault, or else stil
   var frame = rough_road()
   for slip in slips { slip.apply(edit frame) }
 
+  _ = faults.expect_right_verdict(frame)
+}
+
+test "a mistyped frame with ovals is refused for a real fault, or else still fits the model" (
+  slips: [Slip; 2],
+  squeezes: [Squeeze?; 7],
+) {
+  set_time_limit(300s)
+  var frame = rough_road()
+  for slip in slips { slip.apply(edit frame) }
+
+  squeeze_ends(edit frame, squeezes)
   _ = faults.expect_right_verdict(frame)
 }
 
