@@ -58,6 +58,7 @@ pub type Joint {
   body: Cylinder,  // The half of the tube that starts at this joint.
   pub readonly wall: F64,
   seam: Vector,
+  quarter_turn: Vector,  // The direction of the bearing (0, 1).
   obstacles: List<Obstacle>,
   oval_half: Obstacle?,  // The host's, which this end has to stay clear of.
 }
@@ -77,14 +78,17 @@ pub fn Joint.new(layout: Layout, tube: Tube, end: End, wall: F64, earlier: [Tube
   var seam = layout.cylinder(tube).axis.cross(leftward)
   faces_away = if tube.seam == :top { seam.z < 0.0 } else { seam.x > 0.0 }
   if faces_away { seam = -seam }
+  seam = seam / cylinder.length_of(seam)
 
+  body = layout.half(tube, end)
   hub = host(tube, end) else panic("that's required")
   Joint {
     tube,
     hub,
-    body: layout.half(tube, end),
+    body,
     wall,
-    seam: seam / cylinder.length_of(seam),
+    seam,
+    quarter_turn: seam.cross(body.axis),
     obstacles: earlier.map(other => Obstacle.new(layout, other, hub)),
     oval_half: Obstacle.oval_half(layout, hub),
   }
@@ -92,33 +96,14 @@ pub fn Joint.new(layout: Layout, tube: Tube, end: End, wall: F64, earlier: [Tube
 
 pub fn Joint.section(self) -> Section { @body.section }
 
-// The direction of the bearing (0, 1).
-fn Joint.quarter_turn(self) -> Vector { @seam.cross(@body.axis) }
-
 // The sides that the four alignment marks are on, from the seam rightward.
 pub fn Joint.marks(self) -> [Side; 4] {
-  second: Side = if @quarter_turn().y > 0.0 { :left } else { :right }
+  second: Side = if @quarter_turn.y > 0.0 { :left } else { :right }
   [@tube.seam, second, opposite(@tube.seam), opposite(second)]
 }
 
-// The line that the file follows through the wall at one bearing. It runs `outward` from its root,
-// which is beside the tube's center line on an oval, and leaves the wall after `length`.
-data Spoke { root: Vector, outward: Vector, length: F64 }
-
-fn Joint.spokes(self, bearings: [Bearing]) -> List<Spoke> {
-  quarter_turn = @quarter_turn()
-  bearings.map(bearing => {
-    length = @body.section.reach(bearing)
-    root = @body.section.place(bearing) - bearing * length
-    Spoke {
-      root: @seam * root.x + quarter_turn * root.y,
-      outward: @seam * bearing.x + quarter_turn * bearing.y,
-      length,
-    }
-  })
-}
-
-fn Spoke.at(self, distance: F64) -> Vector { @root + @outward * distance }
+// A place in the tube's cross section, as an arrow from its center line.
+fn Joint.in_space(self, place: Vec2<F64>) -> Vector { @seam * place.x + @quarter_turn * place.y }
 
 spec fn clears(contacts: [Contact], hits: [F64?]) -> Bool {
   every at in 0..min(contacts.size, hits.size) {
@@ -141,13 +126,12 @@ pub fn Joint.contacts(self, bearings: [Bearing]) -> List<Contact> {
     every Joint.setbacks returned hits { clears(result, hits) }
   }
 
-  spokes = @spokes(bearings)
   var contacts = List.filled(bearings.size, Contact { setback: -F64.infinity(), against: @hub })
   for obstacle in @obstacles {
     against = obstacle.tube
-    for at, hit in @setbacks(obstacle, spokes) {
+    for at, hit in @setbacks(obstacle, bearings) {
       if hit is some(setback) {
-        if against == @hub { @check_host_is_round(spokes[at], setback) }
+        if against == @hub { @check_host_is_round(bearings[at], setback) }
         if setback > contacts[at].setback { contacts[at] = Contact { setback, against } }
       } else if against == @hub {
         fail Overhang { tube: @tube, hub: @hub }
@@ -158,7 +142,7 @@ pub fn Joint.contacts(self, bearings: [Bearing]) -> List<Contact> {
   // An oval that's larger than the rest of the host can be in the way of a tube that lands above
   // it.
   if @oval_half is some(oval) {
-    for at, hit in @setbacks(oval, spokes) {
+    for at, hit in @setbacks(oval, bearings) {
       if hit is some(setback) and setback > contacts[at].setback {
         fail OvalHost { tube: @tube, hub: @hub }
       }
@@ -169,75 +153,78 @@ pub fn Joint.contacts(self, bearings: [Bearing]) -> List<Contact> {
 }
 
 // No part of the rim may be level with the host's oval half. Its outside reaches the lowest.
-fn Joint.check_host_is_round(self, spoke: Spoke, setback: F64) {
-  if @oval_half is some(oval) and oval.includes(@body.at(setback) + spoke.at(spoke.length)) {
-    fail OvalHost { tube: @tube, hub: @hub }
-  }
+fn Joint.check_host_is_round(self, bearing: Bearing, setback: F64) {
+  some(oval) = @oval_half else return
+  rim = @body.at(setback) + @in_space(@body.section.place(bearing))
+  if oval.includes(rim) { fail OvalHost { tube: @tube, hub: @hub } }
 }
 
-// Returns the setback that clears one obstacle at each spoke, or none where the wall misses it.
+// How the tube's cross section looks in an obstacle's: where its center is, and where its axes
+// point.
+data View { center: Vec2<F64>, seam: Vec2<F64>, quarter_turn: Vec2<F64> }
+
+fn View.arrow(self, own: Vec2<F64>) -> Vec2<F64> { @seam * own.x + @quarter_turn * own.y }
+fn View.place(self, own: Vec2<F64>) -> Vec2<F64> { @center + @arrow(own) }
+
+// Returns the setback that clears one obstacle at each bearing, or none where the wall misses it.
 //
 // This works in the obstacle's cross section, scaled so that even an oval is a circle. There, x is
 // the way that the tube leaves it, so a line along the tube keeps its y, and gains `slope` in x for
 // each millimeter.
-fn Joint.setbacks(self, obstacle: Obstacle, spokes: [Spoke]) -> List<F64?> {
+fn Joint.setbacks(self, obstacle: Obstacle, bearings: [Bearing]) -> List<F64?> {
   solid = obstacle.solid
   normal = solid.as_if_round(@body.axis).cross(solid.axis)
   slope = cylinder.length_of(normal)
-  if slope < rounding { return List.filled(spokes.size, none) }
+  if slope < rounding { return List.filled(bearings.size, none) }
 
   // Measuring along a scaled axis comes to the same as scaling what's measured.
   y_axis = solid.as_if_round(normal / slope)
   x_axis = solid.as_if_round(solid.axis.cross(normal / slope))
   circle_radius = solid.section.half_wide
-  center = in_plane(@body.start - solid.start, x_axis, y_axis)
-  outwards = spokes.map(spoke => in_plane(spoke.outward, x_axis, y_axis))
-
-  outward_lengths = libm.lengths(outwards)
-  var distances = List<F64>(), rim = List<Vec2<F64>>()
-  for at, spoke in spokes {
-    root = center + in_plane(spoke.root, x_axis, y_axis)
-    distance =
-      @touching_distance(spoke.length, root, outwards[at], outward_lengths[at], circle_radius)
-    distances.push(distance)
-    rim.push(root + outwards[at] * distance)
+  offset = @body.start - solid.start
+  view = View {
+    center: vec2(offset.dot(x_axis), offset.dot(y_axis)),
+    seam: vec2(@seam.dot(x_axis), @seam.dot(y_axis)),
+    quarter_turn: vec2(@quarter_turn.dot(x_axis), @quarter_turn.dot(y_axis)),
   }
 
-  half_chords = Libm.sqrt(rim.map(point => circle_radius.powi(2) - point.y.powi(2)))
+  spoke_lengths = libm.lengths(bearings.map(bearing => view.arrow(bearing)))
+  rim = List.filled_by(bearings.size, at => {
+    @first_touch(view, bearings[at], spoke_lengths[at], circle_radius)
+  })
 
-  List.filled_by(spokes.size, at => {
+  half_chords = Libm.sqrt(rim.map(place => circle_radius.powi(2) - view.place(place).y.powi(2)))
+
+  List.filled_by(bearings.size, at => {
     if half_chords[at].is_nan() { return none }
-    setback = (half_chords[at] - rim[at].x) / slope
+    setback = (half_chords[at] - view.place(rim[at]).x) / slope
 
     // The circle stands for an endless tube, and the line is endless too.
-    landing = @body.at(setback) + spokes[at].at(distances[at])
+    landing = @body.at(setback) + @in_space(rim[at])
     if obstacle.includes(landing) and setback <= @body.length { setback } else { none }
   })
 }
 
-fn in_plane(arrow: Vector, x_axis: Vector, y_axis: Vector) -> Vec2<F64> {
-  vec2(arrow.dot(x_axis), arrow.dot(y_axis))
-}
-
-// Returns how far along a spoke the wall first touches the circle. That's where the spoke would be
-// a tangent, or else at the nearer face of the wall.
-fn Joint.touching_distance(
+// Returns the place in the tube's wall that first touches the circle. That's where the line through
+// the wall would be a tangent, or else at the nearer face of the wall.
+fn Joint.first_touch(
   self,
-  outside: F64,
-  root: Vec2<F64>,
-  outward: Vec2<F64>,
-  outward_length: F64,
+  view: View,
+  bearing: Bearing,
+  spoke_length: F64,
   circle_radius: F64,
-) -> F64 {
+) -> Vec2<F64> {
+  outside = @body.section.place(bearing)
+
   // Where a joint is square, the whole wall touches at once, and the outside is what could
   // overhang.
-  if outward_length < rounding { return outside }
+  if spoke_length < rounding { return outside }
 
-  inside = outside - @wall
-  if outward.y == 0.0 {
-    return if outward.x > 0.0 { inside } else { outside }
+  spoke = view.arrow(bearing)
+  if spoke.y == 0.0 {
+    return if spoke.x > 0.0 { outside - bearing * @wall } else { outside }
   }
 
-  tangent_y = -circle_radius * outward.y.sign() * outward.x / outward_length
-  ((tangent_y - root.y) / outward.y).clamp(inside, outside)
+  tangent_y = -circle_radius * spoke.y.sign() * spoke.x / spoke_length
+  outside - bearing * ((view.place(outside).y - tangent_y) / spoke.y).clamp(0.0, @wall)
 }

@@ -63,6 +63,7 @@ pub fn trace(joint: Joint, tolerance: Tolerance) -> Miter {
     mark: sample.mark,
   })
 
+  touched = samples.map(sample => sample.contact.against)
   tip = points.max_by(point => point.height) else panic("it has the four marks")
   Miter {
     template: Template.through(
@@ -72,7 +73,7 @@ pub fn trace(joint: Joint, tolerance: Tolerance) -> Miter {
     ),
     setback,
     depth: tip.height,
-    touches: Tube.all.filter(tube => samples.any(sample => sample.contact.against == tube)),
+    touches: Tube.all.filter(tube => touched.has(tube)),
     joint: proof_only(joint),
     survey: proof_only(points),
   }
