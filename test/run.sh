@@ -33,17 +33,32 @@ END
 # The seat tube stands on the shell, whose radius is 250.
 grep -q 'between base lines      6500.000' plan
 
-# As printed, each of the nine templates goes once round, and ends on its starting height.
-awk '
-  /^TEMPLATE/ { templates++; around = -1 }
-  /^ +[0-9]/ {
-    if (around == -1) first_height = $2
-    if ($1 < around) is_backward = 1
-    around = $1
-    if ($1 == "1570.796" && $2 == first_height && NF == 3) closed++
-  }
-  END { exit !(templates == 9 && closed == 9 && !is_backward) }
-' plan
+# As printed, each of the nine templates goes once round a paper of this width, and ends on its
+# starting height.
+check_templates() {
+  awk -v width="$1" '
+    /^TEMPLATE/ { templates++; around = -1 }
+    /^ +[0-9]/ {
+      if (around == -1) first_height = $2
+      if ($1 < around) is_backward = 1
+      around = $1
+      if ($1 == width && $2 == first_height && NF == 3) closed++
+    }
+    END { exit !(templates == 9 && closed == 9 && !is_backward) }
+  ' plan
+}
+
+check_templates 1570.796
+
+# The same frame with every mitered end oval. A 500 by 300 ellipse is 1276.350 round.
+oval() { printf '{ "at": "%s", "tall": 500, "wide": 300 }' "$1"; }
+sed -e "/\"seat_tube\": /s/\"wall/\"ovals\": [$(oval bottom)], &/" \
+  -e "/\"down_tube\": /s/\"wall/\"ovals\": [$(oval rear), $(oval front)], &/" \
+  -e "/\"top_tube\": /s/\"wall/\"ovals\": [$(oval rear), $(oval front)], &/" \
+  -e "/\"chainstays\": /s/\"wall/\"ovals\": [$(oval front)], &/" \
+  -e "/\"seatstays\": /s/\"wall/\"ovals\": [$(oval top)], &/" frame.json > ovals.json
+"$PROGRAM" ovals.json > plan
+check_templates 1276.350
 
 # A plan that couldn't be written out isn't a success.
 if [ -w /dev/full ]; then
