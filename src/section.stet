@@ -33,7 +33,7 @@ pub fn Section.perimeter(self) -> F64 {
 // Returns the distance along the outline, from the seam to the place that faces each bearing.
 pub fn Section.distances_around(self, bearings: [Bearing]) -> List<F64> {
   if @is_round() {
-    return libm.angles(bearings).map(angle => angle.floor_mod(tau) * @half_wide)
+    return angles_from_seam(bearings).map(angle => angle * @half_wide)
   }
 
   // The other quarters are mirror images of the first.
@@ -43,6 +43,18 @@ pub fn Section.distances_around(self, bearings: [Bearing]) -> List<F64> {
     from_seam = if bearing.x < 0.0 { perimeter / 2.0 - from_tall_axis } else { from_tall_axis }
     if bearing.y < 0.0 { perimeter - from_seam } else { from_seam }
   })
+}
+
+// Returns how much farther it is to each bearing along a sheet that's wrapped round the outline.
+// The sheet's middle is half its thickness outside, so on any shape it gains that much for each
+// radian that it turns. On an oval, most of that is at the two sharp bends.
+pub fn sheet_allowances(bearings: [Bearing], thickness: F64) -> List<F64> {
+  if thickness == 0.0 { return List.filled(bearings.size, 0.0) }  // This saves a call to C.
+  angles_from_seam(bearings).map(angle => angle * thickness / 2.0)
+}
+
+fn angles_from_seam(bearings: [Bearing]) -> List<F64> {
+  libm.angles(bearings).map(angle => angle.floor_mod(tau))
 }
 
 // The distance from the seam, within the first quarter. It's an elliptic integral of the second
