@@ -13,6 +13,7 @@ Start from [examples/road.json](examples/road.json). Lengths are in millimeters,
 | Field | Meaning |
 |-|-|
 | `tolerance` | How far a template's outline may be from the true cut |
+| `paper` | The thickness of the sheet that you print on, from 0 to 2. It's 0 if left out, which sizes the templates for the bare tube. It changes nothing in the cut list |
 | `min_butt` | How much of a thickened end must be left beyond the deepest point of its cut. It's 40 if left out |
 | `order` | Every tube once, in the order of assembly. A tube comes after those that it ends on |
 | `stack`, `reach` | How far the top of the head tube is above and ahead of the bottom bracket's center |
@@ -28,9 +29,10 @@ Start from [examples/road.json](examples/road.json). Lengths are in millimeters,
 ## Using a template
 Wrap it printed side out, with the curve toward the end of the tube, and file straight through the wall. The cut allows for the wall, so it needs no bevel.
 
-- `around` is measured rightward from the seam, and `height` up from the *base line*, a ring through the deepest point of the cut. A square end is its own base line.
+- `around` is measured along the flat sheet, rightward from the seam, and `height` up from the *base line*, a ring through the deepest point of the cut. A square end is its own base line.
 - Four marks name the sides of the tube as the rider sees them. Line up the marks of the same name at the two ends.
-- On an oval end, set the marks on the oval's axes. `around` is the true distance along its outside, so the paper is as wide as its perimeter. File square to the surface.
+- On an oval end, set the marks on the oval's axes. File square to the surface.
+- A template is as wide as the tube's circumference or its oval's perimeter, plus π times `paper`, so that its edges meet. On an oval, most of the extra goes where the sheet bends most.
 - The cut list gives the distance between the two base lines, and between the two cuts along each mark.
 - For a tube with `stock`, it says how much to saw off each end to reach the tips.
 

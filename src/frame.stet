@@ -8,6 +8,9 @@ pub type Tolerance = Mm where 0.005 <= it <= 10_000
 pub type Diameter = Mm where 1 <= it <= 500
 pub type Degrees = F64 where 0.0 < it < 180.0, "must be between 0 and 180 degrees"
 
+// The thickness of the sheet that the templates are printed on.
+pub type Paper = Mm where 0 <= it <= 2
+
 // A thickened end, named by the end of the finished tube that it will be.
 pub data Butt { at: Side, length: Length, wall: Length }
 
@@ -87,6 +90,7 @@ pub data Rear {
 
 pub data Frame {
   tolerance: Tolerance,
+  paper: Paper = 0,
   min_butt: Distance = 40,
   order: List<Tube>,
   stack: Length,

@@ -14,7 +14,7 @@ fn complaint(piece: Str, replacement: Str) -> Text {
 
 test "the example is read exactly" {
   road = read(road_json)
-  expect road.tolerance == 0.05 and road.seat_tube.angle == 73.5
+  expect road.tolerance == 0.05 and road.paper == 0 and road.seat_tube.angle == 73.5
   expect road.tubes().map(tube => road.tubing(tube).diameter)
     == [40, 36, 28.6, 31.8, 28.6, 22.2, 22.2, 16, 16]
 }
@@ -33,6 +33,19 @@ test complaint {
   `"length": 130`, `"length": 510.001`            => "top_tube.tubing.stock: the butts overlap"
   `"length": 120`, `"length": 636`                => "seat_tube.tubing.stock: a butt is longer than the stock"
   `0.9`, `0.6`                                    => "seat_tube.tubing: a butt's wall must be thicker than the tube's, and less than half the diameter"
+}
+
+fn paper_complaint(paper: Str) -> Text { complaint(`"stack"`, "\"paper\": {paper}, \"stack\"") }
+
+test paper_complaint {
+  `0`      => "accepted"
+  `0.001`  => "accepted"
+  `2`      => "accepted"
+  `2.001`  => "paper: must be 0 to 2"
+  `-0.001` => "paper: must be 0 to 2"
+  `0.0005` => "paper: must have at most 3 digits after the point"
+  `"card"` => "paper: must be a number"
+  `null`   => "paper: is null"
 }
 
 // The complaint about the example, if the tube of this diameter is given these ovals.

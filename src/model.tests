@@ -188,7 +188,7 @@ pub fn half(frame: Frame, tube: Tube, end: End) -> Half {
     heading: -body.direction(),
     seam: if square_to_it.dot(facing(tube.seam)) < 0.0 { -square_to_it } else { square_to_it },
     body,
-    tape: tape(body.radii),
+    tape: tape(body.radii, F64(frame.paper)),
     wall: F64(butt(frame, tube, end)?.wall else tubing(frame, tube).wall),
     earlier: frame.order[..frame.order.find(tube) else 0].flat_map(other => unfiled(frame, other)),
   }
@@ -196,20 +196,24 @@ pub fn half(frame: Frame, tube: Tube, end: End) -> Half {
 
 const tape_steps = 16_384
 
-// Lays a tape round an oval, and reads it at equal steps of the angle that draws the oval.
-fn tape(radii: Vec2<F64>) -> List<F64> {
-  var readings: List<F64> = [0.0]
-  step = tau / F64(tape_steps)
+// Lays a tape round an oval, and reads it at equal steps of the angle that draws the oval. The tape
+// is as thick as the paper, and it's the middle of its thickness that keeps its length.
+fn tape(radii: Vec2<F64>, thickness: F64) -> List<F64> {
+  var readings: List<F64> = [0.0], here = vec2(radii.x + thickness / 2.0, 0.0)
   for at in 0..tape_steps {
-    angle = (F64(at) + 0.5) * step
-    readings.push(readings[at] + (radii.x * angle.sin()).hypot(radii.y * angle.cos()) * step)
+    angle = F64(at + 1) * tau / F64(tape_steps)
+    (cosine, sine) = (angle.cos(), angle.sin())
+    outward = vec2(radii.y * cosine, radii.x * sine).normalize_or_zero()
+    next = vec2(radii.x * cosine, radii.y * sine) + outward * (thickness / 2.0)
+    readings.push(readings[at] + (next - here).length())
+    here = next
   }
 
   readings
 }
 
 fn Half.angle_at(self, around: F64) -> F64 {
-  if @body.radii.x == @body.radii.y { return around / @body.radii.x }
+  if @body.radii.x == @body.radii.y { return tau * around / @circumference() }
 
   reading = around.floor_mod(@circumference())
   at = min(@tape.partition_point(each => each <= reading), tape_steps) - 1

@@ -34,8 +34,8 @@ UnfitStock is Shown {
   }
 }
 
-// Whether this end was traced against just the earlier tubes of its joint, with its own wall and to
-// the builder's tolerance. Only an end that has no host is left square.
+// Whether this end was traced against just the earlier tubes of its joint, with its own wall, to
+// the builder's tolerance and for his paper. Only an end that has no host is left square.
 spec fn is_right_cut(cut: Miter?, frame: Frame, tube: Tube, end: End) -> Bool {
   opaque
   some(traced) = cut else return host(tube, end) is none
@@ -45,6 +45,7 @@ spec fn is_right_cut(cut: Miter?, frame: Frame, tube: Tube, end: End) -> Bool {
   })
     and (every other in traced.touches { assembly.is_before(frame.order, other, tube) })
     and traced.is_true_to_survey(frame.tolerance)
+    and traced.paper == frame.paper
     and identical(traced.joint.wall, F64(frame.tubing(tube).wall_at(tube.side_of(end))))
 }
 
@@ -157,7 +158,7 @@ fn miter(frame: Frame, layout: Layout, tube: Tube, end: End) -> Miter? {
   earlier = assembly.cut_to_fit(frame.order, tube, end)
   wall = frame.tubing(tube).wall_at(tube.side_of(end))
   joint = Joint.new(layout, tube, end, F64(wall), earlier)
-  tracing.trace(joint, frame.tolerance)
+  tracing.trace(joint, frame.tolerance, frame.paper)
 }
 
 fn cut_from_stock(take piece: Piece, min_butt: Distance) -> Piece {

@@ -1,6 +1,7 @@
 import ./faults
-import ./frame { Butt, Oval, Stock, Tolerance }
+import ./frame { Butt, Oval, Paper, Stock, Tolerance }
 import ./model
+import ./report
 import ./samples
 
 test "the square frame's lengths are the ones worked out by hand" {
@@ -75,12 +76,14 @@ test "where the seatstays overlap, the second is cut to fit the first" {
 test "the road frame fits the model, at a loose tolerance and a tight one" {
   var frame = samples.road()
   frame.tolerance = each(Tolerance(1), 0.02)
+  frame.paper = each(Paper(0), 2)
   model.expect_frame_fits(frame, pieces(frame))
 }
 
 test "oval ends fit the model, whether they're tall, wide or nearly flat" {
   var frame = samples.road()
   frame.tolerance = each(Tolerance(1), 0.02)
+  frame.paper = each(Paper(0), 2)
   (tall, wide, wall) = each((Mm(24), Mm(14), Mm(2)), (9, 16, 0.8), (30, 2, 0.06))
   tubing = Tubing { diameter: 12.5, wall, ovals: [Oval { at: :front, tall, wide }] }
   frame.top_tube.tubing = tubing
@@ -96,6 +99,7 @@ test "oval ends fit the model, whether they're tall, wide or nearly flat" {
 test "round and oval tubes fit the model where they're cut to fit earlier ovals" {
   var frame = rough_road()
   frame.tolerance = 0.05
+  frame.paper = each(Paper(0), 2)
   frame.seat_tube.tubing.ovals = [Oval { at: :bottom, tall: 24, wide: 33 }]
   frame.down_tube.tubing.ovals = [Oval { at: :front, tall: 40, wide: 27 }]
   frame.top_tube.below_head_tube_top = 90
@@ -311,6 +315,27 @@ test "frames with any ovals and stock, in any order, fit the model or have the f
   _ = faults.expect_right_verdict(frame)
 }
 
+fn cut_list_or_refusal(frame: Frame) -> Text {
+  made = pieces(frame) catch e { return "{e}" }
+  report.text(made).cut_text("TEMPLATE").0
+}
+
+test "on any paper, the templates fit the model, and the cut list or the refusal is the same" (
+  design: Design,
+  squeezes: [Squeeze?; 7],
+  purchase: Purchase?,
+  paper: Paper,
+) {
+  set_time_limit(300s)
+  var bare = design.frame()
+  if purchase is some(bought) { bought.apply(edit bare) }
+  squeeze_ends(edit bare, squeezes)
+
+  wrapped = Frame { ..bare, paper: 2 - paper }  // Generated numbers are often near 0.
+  expect cut_list_or_refusal(wrapped) == cut_list_or_refusal(bare)
+  _ = faults.expect_right_verdict(wrapped)
+}
+
 // With no stock, a tube can be any length.
 fn rough_road() -> Frame {
   var frame = samples.road()
@@ -499,6 +524,11 @@ test "each kind of refusal begins where the model says that it should" {
 
   expect faults.expect_right_verdict(limit.frame(good)) is none
   expect faults.expect_right_verdict(limit.frame(bad)) == limit.fault
+
+  // The thickest paper doesn't move the limit.
+  for bare in [limit.frame(good), limit.frame(bad)] {
+    expect cut_list_or_refusal(Frame { ..bare, paper: 2 }) == cut_list_or_refusal(bare)
+  }
 }
 
 test "the marks are named for the way they face, however far a tube leans" {

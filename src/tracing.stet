@@ -3,8 +3,12 @@
 // Where a second tube takes over a cut, the curve has a corner or a sheer step, which a few samples
 // could miss. So the whole curve is surveyed closely first, and the template is fitted to that. A
 // quarter of the tolerance goes on the survey's spacing, half on the fit, and the rest on rounding.
+//
+// The survey is of the bare tube, so the paper can't change a length or a refusal. Its points are
+// then spread out along the sheet, and wrapping that round the tube only brings them closer again.
+import math { pi }
 import vectors { Vec2, vec2 }
-import ./frame { Tolerance }
+import ./frame { Paper, Tolerance }
 import ./joint { Contact, Joint }
 import ./libm
 import ./mm { Mm }
@@ -14,6 +18,7 @@ import ./template { Coordinate, Point, Template }
 
 pub data Miter {
   template: Template,
+  paper: Paper,       // What the template is drawn for.
   setback: F64,       // From the middle of the joint to the base line, where the cut is deepest.
   depth: Coordinate,  // From the base line to the tube's tip.
   touches: List<Tube>,
@@ -46,8 +51,8 @@ spec fn are_on(samples: [Sample], joint: Joint) -> Bool {
   every sample in samples { joint.is_cut_to_fit(sample.contact.against) }
 }
 
-pub fn trace(joint: Joint, tolerance: Tolerance) -> Miter {
-  claim if succeeds { identical(result.joint, joint) }
+pub fn trace(joint: Joint, tolerance: Tolerance, paper: Paper) -> Miter {
+  claim if succeeds { identical(result.joint, joint) and result.paper == paper }
   claim if succeeds { result.is_true_to_survey(tolerance) }
   claim before Joint.contacts(probed, _) { identical(probed, joint) }
   claim if succeeds {
@@ -57,10 +62,11 @@ pub fn trace(joint: Joint, tolerance: Tolerance) -> Miter {
   samples = survey(joint, min(F64(tolerance) / 4.0, widest_spacing))
   setback = deepest_setback(samples)
 
-  points = samples.map(sample => Point {
-    around: mm.nearest(sample.around),
-    height: mm.nearest(setback - sample.contact.setback),
-    mark: sample.mark,
+  allowances = section.sheet_allowances(samples.map(sample => sample.bearing), F64(paper))
+  points = List.filled_by(samples.size, at => Point {
+    around: mm.nearest(samples[at].around + allowances[at]),
+    height: mm.nearest(setback - samples[at].contact.setback),
+    mark: samples[at].mark,
   })
 
   touched = samples.map(sample => sample.contact.against)
@@ -68,9 +74,10 @@ pub fn trace(joint: Joint, tolerance: Tolerance) -> Miter {
   Miter {
     template: Template.through(
       points,
-      mm.nearest(joint.section().perimeter()),
+      mm.nearest(joint.section().perimeter() + pi * F64(paper)),
       Mm(tolerance).div(2, :down),
     ),
+    paper,
     setback,
     depth: tip.height,
     touches: Tube.all.filter(tube => touched.has(tube)),
@@ -79,7 +86,7 @@ pub fn trace(joint: Joint, tolerance: Tolerance) -> Miter {
   }
 }
 
-// Starts from the four marks, and halves every gap that's longer than `spacing` on the paper.
+// Starts from the four marks, and halves every gap that's longer than `spacing` on the tube.
 fn survey(joint: Joint, spacing: F64) -> List<Sample> {
   claim if succeeds { are_on(result, joint) }
 
@@ -127,7 +134,7 @@ fn bisect(samples: [Sample], gaps: [(Size, Size)]) -> List<Bearing> {
 }
 
 fn too_long(samples: [Sample], gaps: [(Size, Size)], spacing: F64) -> List<(Size, Size)> {
-  spans = gaps.map(((left, right)) => samples[right].on_paper() - samples[left].on_paper())
+  spans = gaps.map(((left, right)) => samples[right].unrolled() - samples[left].unrolled())
   lengths = libm.lengths(spans)
   deepest = deepest_setback(samples)
   var found = List<(Size, Size)>()
@@ -145,4 +152,4 @@ fn deepest_setback(samples: [Sample]) -> F64 {
   deepest.contact.setback
 }
 
-fn Sample.on_paper(self) -> Vec2<F64> { vec2(@around, -@contact.setback) }
+fn Sample.unrolled(self) -> Vec2<F64> { vec2(@around, -@contact.setback) }

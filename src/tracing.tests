@@ -5,7 +5,7 @@ import ./samples
 
 fn miter(frame: Frame, tube: Tube, end: End, earlier: [Tube]) -> Miter {
   joint = Joint.new(Layout.of(frame), tube, end, F64(frame.tubing(tube).wall), earlier)
-  trace(joint, frame.tolerance)
+  trace(joint, frame.tolerance, frame.paper)
 }
 
 test "a square joint has its marks at the quarters, and its base line where the cut is deepest" {
@@ -65,5 +65,20 @@ test "an oval's paper is as wide as its perimeter, with the marks on its axes" {
     Point { around: 38.29, height: 0, mark: :bottom },
     Point { around: 57.436, height: 2.133, mark: :left },
     Point { around: 76.581, height: 0, mark: :top },
+  ]
+}
+
+test "an oval's template is wider by pi times the paper, with the marks still at its quarters" {
+  var frame = samples.square()
+  frame.top_tube.tubing.ovals = [Oval { at: :front, tall: 30, wide: 18 }]
+  frame.paper = 1
+  cut = miter(frame, :top_tube, :finish, [:head_tube])
+  expect cut.setback == 18.0 and cut.depth == 2.133 and cut.template.circumference == 79.723
+  expect cut.template.points.filter(point => point.mark is not none) == [
+    Point { around: 0, height: 0, mark: :top },
+    Point { around: 19.931, height: 2.133, mark: :right },
+    Point { around: 39.861, height: 0, mark: :bottom },
+    Point { around: 59.792, height: 2.133, mark: :left },
+    Point { around: 79.723, height: 0, mark: :top },
   ]
 }
