@@ -32,7 +32,7 @@ Wrap it printed side out, with the curve toward the end of the tube, and file st
 - `around` is measured along the flat sheet, rightward from the seam, and `height` up from the *base line*, a ring through the deepest point of the cut. A square end is its own base line.
 - Four marks name the sides of the tube as the rider sees them. Line up the marks of the same name at the two ends.
 - On an oval end, set the marks on the oval's axes. File square to the surface.
-- A template is as wide as the tube's circumference or its oval's perimeter, plus π times `paper`, so that its edges meet. On an oval, most of the extra goes where the sheet bends most.
+- A template is as wide as the tube's circumference or its oval's perimeter, plus π times `paper`, so that its edges meet. On an oval, most of the extra goes where the sheet bends most. If `paper` is above 0, the report and the page both give it.
 - The cut list gives the distance between the two base lines, and between the two cuts along each mark.
 - For a tube with `stock`, it says how much to saw off each end to reach the tips.
 

@@ -14,7 +14,8 @@ pub fn text(pieces: [Piece]) -> Text {
   for piece in pieces {
     for end in End.all {
       some(miter) = piece.miter(end) else continue
-      report.add("\nTEMPLATE for {end_name(piece, end)}\n{coordinates(miter.template)}")
+      paper = if miter.paper > 0 { ", on {size(miter.paper)} paper" } else { "" }
+      report.add("\nTEMPLATE for {end_name(piece, end)}{paper}\n{coordinates(miter.template)}")
     }
   }
 
@@ -23,7 +24,7 @@ pub fn text(pieces: [Piece]) -> Text {
 
 pub fn heading(piece: Piece) -> Text { "{piece.tube.name}, {size(piece.tubing.diameter)} diameter" }
 
-fn size(across: Mm) -> Text { across.text().without_trailing_zeros() }
+pub fn size(across: Mm) -> Text { across.text().without_trailing_zeros() }
 
 pub fn end_name(piece: Piece, end: End) -> Text {
   "{piece.tube.name}, {piece.tube.side_of(end).name} end"

@@ -60,6 +60,14 @@ test "ovals are listed after the two ends, in the same order" {
     == [("oval, rear", "30 tall, 36.125 wide"), ("oval, front", "36.5 tall, 27 wide")]
 }
 
+test "each template's heading gives its paper, with no trailing zeros" {
+  var frame = samples.road()
+  (paper, written) = each((Mm(0.001), "0.001"), (0.25, "0.25"), (2, "2"))
+  frame.paper = paper
+  headings = text(plan.pieces(frame)).lines().filter(line => line.starts_with("TEMPLATE"))
+  expect headings.size == 9 and headings.all(line => line.ends_with(" end, on {written} paper"))
+}
+
 fn read_point(line: Str) -> Point {
   [around, height, ..] = line.words().list() else panic("a row has two numbers")
   Point {

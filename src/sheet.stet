@@ -31,10 +31,17 @@ pub fn page(pieces: [Piece]) -> Html {
     <h1>Tube cutting templates</h1>
     <p>Print at 100%, and check that the bar below is 100 mm long. Cut each template out, and wrap it
     printed side out with the curve toward the end of the tube. Keep a tube's two seams in line, and
-    file straight through the wall. Lengths are in millimeters.{ovals}</p>
+    file straight through the wall. Lengths are in millimeters.{ovals}{about_paper(pieces)}</p>
     <div class="scale"></div>
     {sections}
     """
+}
+
+// All of a plan's templates are for the same paper.
+fn about_paper(pieces: [Piece]) -> Html {
+  papers = pieces.filter_map(piece => piece.start?.paper else piece.finish?.paper)
+  paper = papers.first_where(thickness => thickness > 0) else return ""
+  " These templates are drawn for paper that is {report.size(paper)} mm thick."
 }
 
 fn section(piece: Piece) -> Html {

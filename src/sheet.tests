@@ -25,7 +25,9 @@ test "the bar for checking the printer is as long as the page says, borders and 
 }
 
 test "each tube's section has its whole cut list, and its own templates with every mark" {
-  pieces = plan.pieces(samples.road())
+  var road = samples.road()
+  road.paper = each(Mm(0), 0.3)
+  pieces = plan.pieces(road)
   drawn = page(pieces).into_text()
   sections = drawn.split_text("<section>").list()
   expect sections.size == 1 + 9
@@ -60,4 +62,15 @@ test "the page lists each oval, and says how to set its marks" {
   expect drawn.count(`<line class="base" x1="0" y1="0" x2="75.246"`) == 2
   expect drawn.contains("millimeters. On an oval end, set the marks on the oval's axes")
   expect not page(plan.pieces(samples.road())).into_text().contains("oval")
+}
+
+test "the page is drawn for the paper, and its opening paragraph says how thick that is" {
+  var design = frame.read(samples.oval_chainstays_json)
+  expect not page(plan.pieces(design)).into_text().contains("paper")
+
+  design.paper = 0.25
+  drawn = page(plan.pieces(design)).into_text()
+  (opening, _) = drawn.cut_text("</p>")
+  expect opening.ends_with("height. These templates are drawn for paper that is 0.25 mm thick.")
+  expect drawn.count(`<line class="base" x1="0" y1="0" x2="76.032"`) == 2
 }
