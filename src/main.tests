@@ -36,6 +36,13 @@ test "input that can't be read exits with 2" with scenarios {
   })
 }
 
+test "paper that's out of range exits with 2" with scenarios {
+  input = road_json_with(`"stack"`, "\"paper\": {each("2.001", "-0.1")}, \"stack\"")
+  with_tool(() => {
+    expect run_command("", input: input) == refusal(2, `"paper": must be 0 to 2`)
+  })
+}
+
 test "a frame that can't be made exits with 1, and gets no templates" with scenarios {
   with_tool(() => {
     expect run_command("", input: road_json_with(`"shell", `, ""))
