@@ -60,6 +60,13 @@ sed -e "/\"seat_tube\": /s/\"wall/\"ovals\": [$(oval bottom)], &/" \
 "$PROGRAM" ovals.json > plan
 check_templates 1276.350
 
+# On the thickest paper, each template is wider by twice pi, and the cut list is the same.
+cut_list() { sed '/^TEMPLATE/,$d' plan; }
+cut_list > bare
+sed 's/"stack"/"paper": 2, &/' ovals.json | "$PROGRAM" > plan
+check_templates 1282.633
+cut_list | cmp - bare
+
 # A plan that couldn't be written out isn't a success.
 if [ -w /dev/full ]; then
   code=0
