@@ -39,24 +39,26 @@ Wrap it printed side out, with the curve toward the end of the tube, and file st
 A later tube is cut to fit an earlier one's unfiled shape. So where three tubes meet, a small groove can be left at the edge of the earlier cut, whatever the tolerance. It's about 1 mm if the walls are 2 mm thick.
 
 ## What's proved
-These hold of the plan that's printed, for any frame, with or without ovals. They don't rule out a panic.
+These hold of the plan that's printed, for any frame, with or without ovals, and on any paper. They don't rule out a panic.
 
 - **The order.** It's refused exactly when it doesn't have each tube once, after those that it ends on, and the reason given is true. A plan has every tube in the order.
 - **Who fits whom.** Each end is traced against exactly the tubes of its joint that come earlier. Of two tubes that end on the same one, just one gives way. Which tube ends on which, the shape that each half of a tube is given, and the shape of the cut that's traced, are only tested.
-- **Closing.** Every template runs from one edge of its paper to the other, never turns back, and closes exactly on its starting height. That the paper is as wide as the tube's circumference, or its oval's perimeter, is only tested.
-- **The outline.** A cut is first surveyed at many points. The outline passes within half your tolerance of each, and no place on it is farther than that from the path through them. The cut's depth is the height of the highest one. That the survey lies on the true cut, closely enough to use only the other half, is only tested.
+- **Closing.** Every template runs from one edge of its paper to the other, never turns back, and closes exactly on its starting height. That it's as wide as the tube's circumference or its oval's perimeter, plus π times `paper`, is only tested.
+- **The outline.** A cut is first surveyed at many points, which are laid out on the flat sheet. The outline passes within half your tolerance of each, and no place on it is farther than that from the path through them. The cut's depth is the height of the highest one. That the survey lies on the true cut once the sheet is wrapped, closely enough to use only the other half, is only tested.
 - **The butts.** A tube lies within its stock, every butt has at least `min_butt` left, and none reaches the cut at the other end. `saw off stock` and `butt remaining` are the true figures, and no safe position would leave the shorter butt longer. Stock is refused only if no position along it is safe for the tube that's named. Finding the tube's stock, its length and the depth of each end's cut is only tested.
 - **Ovals.** In a frame that's been read, every oval is at a mitered end, and the wall there is thinner than the oval's tightest radius. That a file with good ovals is accepted, and which wall is the one at that end, are only tested.
 - **All or nothing.** Nothing is printed to cut by unless the whole plan was worked out, and what's printed is that plan's report or page. A file that isn't a frame exits with 2, and a frame that's refused with 1. Any other exits with 0 if it was all written, and 3 if it wasn't. That a frame's geometry is rightly refused is only tested.
 
 ## What's only tested
-A separate model of solid rods, in src/model.tests and src/faults.tests, is compared with generated frames, ovals, orders, stock and mistyped dimensions:
+A separate model of solid rods, in src/model.tests and src/faults.tests, is compared with generated frames, ovals, orders, stock, paper and mistyped dimensions:
 
 - The outline and the true cut are each within the tolerance of the other. The model tries a few hundred places on each, and like the survey it could miss a sliver where two tubes only graze.
 - The marks, each end's wall, each cut's depth and every figure in the cut list agree with it.
 - A frame that's refused really has the fault that's named, and one that's accepted has none. Collisions, overhangs, widths, `min_butt` and the seat tube's oval half are also tried on both sides of a limit.
 
-Some joints are also worked out by hand, and the distance round an oval is compared with known perimeters and with a walk along its outline. Reading the file, the messages and the layout of both printed forms have example tests, and nothing tests how a browser prints the page.
+The cut list and the refusals are compared with and without `paper`, on generated frames and on both sides of those limits.
+
+Some joints are also worked out by hand, and the distance round an oval is compared with known perimeters and with a walk along its outline, or along the middle of a sheet that's wrapped round it. Reading the file, the messages and the layout of both printed forms have example tests, and nothing tests how a browser prints the page.
 
 ## What's checked as it runs
 The C code isn't proved, and runs in a sandbox. The size of each of its answers, and the order of the surveyed points, are checked on every call.
