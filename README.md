@@ -39,15 +39,15 @@ Wrap it printed side out, with the curve toward the end of the tube, and file st
 A later tube is cut to fit an earlier one's unfiled shape. So where three tubes meet, a small groove can be left at the edge of the earlier cut, whatever the tolerance. It's about 1 mm if the walls are 2 mm thick.
 
 ## What's proved
-These hold of the plan that's printed, for any frame, with or without ovals, and on any paper. They don't rule out a panic.
+These rules hold for any frame, with or without ovals, and on any paper. They're about the figures that are worked out. That your file is read rightly, and that the report and the page show those figures rightly, are only tested. The proofs don't rule out a crash.
 
-- **The order.** It's refused exactly when it doesn't have each tube once, after those that it ends on, and the reason given is true. A plan has every tube in the order.
-- **Who fits whom.** Each end is traced against exactly the tubes of its joint that come earlier. Of two tubes that end on the same one, just one gives way. Which tube ends on which, the shape that each half of a tube is given, and the shape of the cut that's traced, are only tested.
-- **Closing.** Every template runs from one edge of its paper to the other, never turns back, and closes exactly on its starting height. That it's as wide as the tube's circumference or its oval's perimeter, plus π times `paper`, is only tested.
-- **The outline.** A cut is first surveyed at many points, which are laid out on the flat sheet. The outline passes within half your tolerance of each, and no place on it is farther than that from the path through them. The cut's depth is the height of the highest one. That the survey lies on the true cut once the sheet is wrapped, closely enough to use only the other half, is only tested.
-- **The butts.** A tube lies within its stock, every butt has at least `min_butt` left, and none reaches the cut at the other end. `saw off stock` and `butt remaining` are the true figures, and no safe position would leave the shorter butt longer. Stock is refused only if no position along it is safe for the tube that's named. Finding the tube's stock, its length and the depth of each end's cut is only tested.
-- **Ovals.** In a frame that's been read, every oval is at a mitered end, and the wall there is thinner than the oval's tightest radius. That a file with good ovals is accepted, and which wall is the one at that end, are only tested.
-- **All or nothing.** Nothing is printed to cut by unless the whole plan was worked out, and what's printed is that plan's report or page. A file that isn't a frame exits with 2, and a frame that's refused with 1. Any other exits with 0 if it was all written, and 3 if it wasn't. That a frame's geometry is rightly refused is only tested.
+- **The order.** An order is accepted if it has each tube once, after the tubes that it ends on. Any other is refused, for a true reason. Every tube in the order is worked out.
+- **Who fits whom.** Each end is cut to fit the earlier tubes of its joint, and no others. Of two tubes that end on the same one, just one gives way. Which tube ends on which, where each tube lies, and the shapes of the tubes and their cuts, are only tested.
+- **Closing.** Every template closes exactly on its starting height. That it runs from one edge to the other and never turns back is checked on every run. Its width, with the allowance for `paper`, and the places of its marks are only tested.
+- **The outline.** A cut is first measured at many points, called its *survey*. On the flat sheet, the outline and the path through those points are close: each point is within half your tolerance of the outline, and all of the outline is that near the path. The cut's depth is the height of the highest point. That the survey follows the true cut, so that the wrapped template meets your whole tolerance, is only tested.
+- **The butts.** A tube lies within its stock, every butt has at least `min_butt` left, and none reaches the cut at the other end. `saw off stock` and `butt remaining` are right, and no other safe way to saw the stock would leave the shorter butt longer. Stock is refused only if there's no safe way to saw it. All this relies on finding the tube's stock, its length and the depth of each cut, which is only tested.
+- **Ovals.** An oval is accepted only at a mitered end, and only if the wall there is thinner than the oval's tightest radius. Finding that end's wall, and accepting every good oval, are only tested.
+- **All or nothing.** Nothing is printed to cut by unless every tube was worked out. The command exits with 2 if it refuses what's in the file, and with 1 if it finds that the frame can't be made. Otherwise it exits with 0 if all the output was written, and with 3 if it wasn't. That it refuses just the frames whose geometry is at fault, such as those whose tubes collide, is only tested.
 
 ## What's only tested
 A separate model of solid rods, in src/model.tests and src/faults.tests, is compared with generated frames, ovals, orders, stock, paper and mistyped dimensions:
