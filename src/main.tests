@@ -129,6 +129,17 @@ test "the example with oval chainstays is made" with scenarios {
   })
 }
 
+test "chainstays that were bought oval are sawn only at the rear" with scenarios {
+  stock = each(`{ "length": 430 }`, `{ "length": 430, "butts": [] }`)
+  input = oval_chainstays_json.replace(`"ovals"`, "\"stock\": {stock}, \"ovals\"")
+  with_tool(() => {
+    printed = run_command("", input: input)
+    expect printed.exit_code == 0
+    expect printed.stdout.count("  saw off stock, rear     56.385\n") == 2
+    expect printed.stdout.count("  saw off stock, front    0.000\n") == 2
+  })
+}
+
 fn expect_refusal(design: Frame, exit_code: u8, message: Str) {
   with_tool(() => {
     expect run_command("", input: json.encode(design)) == refusal(exit_code, message)
