@@ -103,6 +103,17 @@ spec fn is_well_trimmed(piece: Piece, min_butt: Distance) -> Bool {
     })
 }
 
+// Stock with no butts and just one oval has nothing sawn off that end, since it was bought oval.
+spec fn keeps_its_only_oval(piece: Piece) -> Bool {
+  opaque
+  some(bought) = piece.tubing.stock else return true
+  [oval] = piece.tubing.ovals else return true
+  if bought.butts.is_empty() {
+    (if oval.at == piece.tube.start { piece.trim?.off_start == 0 })
+      and (if oval.at == piece.tube.finish { piece.trim?.off_finish == 0 })
+  }
+}
+
 spec fn has_no_safe_trim(piece: Piece, min_butt: Distance) -> Bool {
   piece.tubing.stock is not none
     and (every off_start: Span { not is_safe(piece, min_butt, off_start) })
@@ -121,6 +132,10 @@ pub fn pieces(frame: Frame) -> List<Piece> {
 
   claim if succeeds {
     every piece in result { has_right_cuts(piece, frame) }
+  }
+
+  claim if succeeds {
+    every piece in result { keeps_its_only_oval(piece) }
   }
 
   // The refusal names the tube that was traced last, and there's no safe way to cut that one.
@@ -165,6 +180,7 @@ fn cut_from_stock(take piece: Piece, min_butt: Distance) -> Piece {
   proved require piece.trim is none
   claim if succeeds { identical(result, Piece { ..old piece, trim: result.trim }) }
   claim if succeeds { is_well_trimmed(result, min_butt) }
+  claim if succeeds { keeps_its_only_oval(result) }
   claim if fails UnfitStock(unfit) {
     unfit.tube == (old piece).tube and has_no_safe_trim(old piece, min_butt)
   }
