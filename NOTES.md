@@ -12,6 +12,7 @@ None.
 6. If any tube can't be made, I'm told which and why, and I get no templates to cut the others by.
 7. The cut list is the same whatever the paper, and so is which frames can be made.
 8. A frame with no `paper`, or with 0, gets templates for the bare tube, and nothing that's printed mentions paper.
+9. Stock with no butts and just one oval end never has anything sawn off that end.
 
 ## Other rules
 - An oval holds for the half of the tube that's nearer its end. The halves meet midway along the center line, which runs to the middle of each joint. Widths, overhangs and collisions go by each half's own shape.
@@ -20,7 +21,7 @@ None.
 - A tube is refused if any of its rim would pass the end of the tube that it ends on. The touching part of the wall is what counts, so the rest of the wall may overhang. Where a joint is square the whole wall touches, so its outside counts. A rim may be exactly flush with the end.
 - The top tube may not meet the head tube below the down tube.
 - Tubes may touch only at a joint that they share, and within the half of each that's nearer to it. For that test a tube is solid, and runs to the middle of each joint. A tall oval at a slanted joint can have its tip beyond that, and then runs on to its tip. The step where a tube changes shape is part of both halves, so no cut may reach it.
-- Stock with two butts is trimmed to make the shorter one as long as it can be. Stock with one is trimmed at its thin end, unless the butt would then run into that end's cut. Stock with none is trimmed at its front, top or left end.
+- Stock with two butts is trimmed to make the shorter one as long as it can be. Stock with one is trimmed at its thin end, unless the butt would then run into that end's cut. Stock with none is trimmed at its front, top or left end, unless that's its only oval end.
 - `min_butt` is measured from the deepest point of a cut, and applies to square cuts too. A butt is thicker on the inside, and has no taper, so enter only its full-thickness length.
 - The sheet bends about the middle of its thickness, so it gains its extra width where it turns: half of `paper` for each radian. That's even round a round tube, and mostly at the two sharp bends of an oval. Heights don't change.
 - The tolerance is measured on the tube, with the template wrapped round it.

@@ -34,7 +34,9 @@ Wrap it printed side out, with the curve toward the end of the tube, and file st
 - On an oval end, set the marks on the oval's axes. File square to the surface.
 - A template is as wide as the tube's circumference or its oval's perimeter, plus π times `paper`, so that its edges meet. On an oval, most of the extra goes where the sheet bends most. If `paper` is above 0, the report and the page both give it.
 - The cut list gives the distance between the two base lines, and between the two cuts along each mark.
-- For a tube with `stock`, it says how much to saw off each end to reach the tips.
+- For a tube with `stock`, it says how much to saw off each end to reach the tips. Stock with no butts and just one oval is sawn only at its other end. An empty list counts as no butts, and an oval with equal sizes counts as an oval.
+
+**An oval end can still be sawn** if the stock has two ovals, or if it has any butt, since the butts come first. If you bought such a tube already oval, check what the cut list takes off that end before you saw it.
 
 A later tube is cut to fit an earlier one's unfiled shape. So where three tubes meet, a small groove can be left at the edge of the earlier cut, whatever the tolerance. It's about 1 mm if the walls are 2 mm thick.
 
@@ -46,7 +48,7 @@ These rules hold for any frame, with or without ovals, and on any paper. They're
 - **Closing.** Every template closes exactly on its starting height. That it runs from one edge to the other and never turns back is checked on every run. Its width, with the allowance for `paper`, and the places of its marks are only tested.
 - **The outline.** A cut is first measured at many points, called its *survey*. On the flat sheet, the outline and the path through those points are close: each point is within half your tolerance of the outline, and all of the outline is that near the path. The cut's depth is the height of the highest point. That the survey follows the true cut, so that the wrapped template meets your whole tolerance, is only tested.
 - **The butts.** A tube lies within its stock, every butt has at least `min_butt` left, and none reaches the cut at the other end. `saw off stock` and `butt remaining` are right, and no other safe way to saw the stock would leave the shorter butt longer. Stock is refused only if there's no safe way to saw it. All this relies on finding the tube's stock, its length and the depth of each cut, which is only tested.
-- **Ovals.** An oval is accepted only at a mitered end, and only if the wall there is thinner than the oval's tightest radius. Finding that end's wall, and accepting every good oval, are only tested.
+- **Ovals.** Stock with no butts and just one oval has nothing sawn off that end. An oval is accepted only at a mitered end, and only if the wall there is thinner than the oval's tightest radius. Finding that end's wall, and accepting every good oval, are only tested.
 - **All or nothing.** Nothing is printed to cut by unless every tube was worked out. The command exits with 2 if it refuses what's in the file, and with 1 if it finds that the frame can't be made. Otherwise it exits with 0 if all the output was written, and with 3 if it wasn't. That it refuses just the frames whose geometry is at fault, such as those whose tubes collide, is only tested.
 
 ## What's only tested

@@ -190,6 +190,8 @@ fn cut_from_stock(take piece: Piece, min_butt: Distance) -> Piece {
     length: bought.length,
     start_butt: piece.tubing.butt_at(piece.tube.start)?.length,
     finish_butt: piece.tubing.butt_at(piece.tube.finish)?.length,
+    is_start_oval: piece.tubing.oval_at(piece.tube.start) is not none,
+    is_finish_oval: piece.tubing.oval_at(piece.tube.finish) is not none,
   }
 
   shape = Shape {

@@ -6,7 +6,13 @@ import ./parts { End }
 pub type Span = Mm where -1_000_000 <= it <= 1_000_000
 
 // A butt is the length of a thickened end, and is none where an end isn't thickened.
-pub data Blank { length: Span, start_butt: Span?, finish_butt: Span? }
+pub data Blank {
+  length: Span,
+  start_butt: Span?,
+  finish_butt: Span?,
+  is_start_oval: Bool = false,
+  is_finish_oval: Bool = false,
+}
   where (start_butt else 0) >= 0,
     (finish_butt else 0) >= 0,
     (start_butt else 0) + (finish_butt else 0) <= length
@@ -37,7 +43,7 @@ pub spec fn is_sound(blank: Blank, shape: Shape, min_butt: Span, off_start: Mm) 
 }
 
 // How much of this end's butt is left beyond its cut, with the tube in that position.
-pub spec fn butt_left(blank: Blank, shape: Shape, off_start: Span, end: End) -> Mm? {
+pub spec fn butt_left(blank: Blank, shape: Shape, off_start: Mm, end: End) -> Mm? {
   whole_from = off_start + shape.start_depth
   match end {
     :start => blank.start_butt.map(butt => butt - whole_from)
@@ -47,13 +53,14 @@ pub spec fn butt_left(blank: Blank, shape: Shape, off_start: Span, end: End) -> 
 }
 
 // It's 0 for stock that has no butts.
-pub spec fn shorter_butt(blank: Blank, shape: Shape, off_start: Span) -> Mm {
+pub spec fn shorter_butt(blank: Blank, shape: Shape, off_start: Mm) -> Mm {
   start = butt_left(blank, shape, off_start, :start)
   finish = butt_left(blank, shape, off_start, :finish)
   min(start else finish else 0, finish else start else 0)
 }
 
-// Places the tube so that its shorter butt is as long as it can be.
+// Places the tube so that its shorter butt is as long as it can be. Stock with no butts is sawn at
+// its finish, unless that's its only oval end.
 pub fn trim(blank: Blank, shape: Shape, min_butt: Span) -> Trim {
   require min_butt >= 0
   claim if succeeds { is_sound(blank, shape, min_butt, result.off_start) }
@@ -75,7 +82,11 @@ pub fn trim(blank: Blank, shape: Shape, min_butt: Span) -> Trim {
   }
 
   claim if succeeds and blank.start_butt is none and blank.finish_butt is none {
-    result.off_start == 0
+    if blank.is_finish_oval and not blank.is_start_oval {
+      result.off_finish == 0
+    } else {
+      result.off_start == 0
+    }
   }
 
   claim if succeeds {
@@ -98,7 +109,7 @@ pub fn trim(blank: Blank, shape: Shape, min_butt: Span) -> Trim {
     (some(start), some(finish)) => (start - finish + spare).div(2, :floor)
     (some(start), none) => start - shape.whole_middle
     (none, some(finish)) => spare - (finish - shape.whole_middle)
-    (none, none) => 0
+    (none, none) => if blank.is_finish_oval and not blank.is_start_oval { spare } else { 0 }
   }
 
   off_start = ideal.clamp(0, spare)
