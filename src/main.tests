@@ -212,3 +212,25 @@ test "a wall that's as thick as its oval's tightest radius exits with 2" with sc
     "left_chainstay's front wall is 2.400, but must be thinner than its oval's tightest radius, 2.400",
   )
 }
+
+test "a template that's too wide for A4 is drawn whole, and only the page warns of it"
+    with scenarios {
+  var design = main_triangle()
+  design.paper = 0.3
+  design.shell.width = 100
+  design.shell.tubing.diameter = 56
+  design.down_tube.tubing.ovals = [Oval { at: :rear, tall: 50, wide: 70 }]
+  with_tool(() => {
+    page = run_command("--html", input: json.encode(design))
+    expect page.exit_code == 0 and page.stderr == ""
+    expect page.stdout.contains(`<svg width="194.749mm"`)
+    expect page.stdout.contains(
+      "down_tube, rear end is 190.749 mm wide, which is too wide for upright A4. "
+        + "Print it sideways or on a larger sheet, at full size."
+    )
+
+    printed = run_command("", input: json.encode(design))
+    expect printed.exit_code == 0 and printed.stderr == ""
+    expect printed.stdout.contains("   190.749 ") and not printed.stdout.contains("A4")
+  })
+}
