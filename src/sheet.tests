@@ -1,4 +1,5 @@
-import ./frame
+import ./frame { Frame, Oval, Paper, Tubing }
+import ./parts { Side }
 import ./samples
 
 // These are the points that report.tests prints.
@@ -73,4 +74,102 @@ test "the page is drawn for the paper, and its opening paragraph says how thick 
   (opening, _) = drawn.cut_text("</p>")
   expect opening.ends_with("height. These templates are drawn for paper that is 0.25 mm thick.")
   expect drawn.count(`<line class="base" x1="0" y1="0" x2="76.032"`) == 2
+}
+
+// Its hosts are large enough for tubes whose templates are wider than a sheet.
+fn large_frame() -> Frame {
+  var design = samples.road()
+  design.tolerance = 50
+  design.stack = 1120
+  design.reach = 770
+  design.shell.width = 180
+  design.shell.tubing.diameter = 80
+  design.head_tube.length = 300
+  design.head_tube.tubing.diameter = 80
+  design.seat_tube.length = 1080
+  design.seat_tube.tubing = Tubing { diameter: 40, wall: 1 }
+  design.down_tube.above_head_tube_bottom = 90
+  design.down_tube.tubing.stock = none
+  design.top_tube.below_head_tube_top = 60
+  design.top_tube.below_seat_tube_top = 70
+  design.top_tube.tubing.stock = none
+  edit rear = design.rear else panic("the road frame has stays")
+  rear.axle_distance = 830
+  rear.spacing = 300
+  rear.chainstays.offset = 45
+  rear.chainstays.dropout = 120
+  rear.seatstays.below_seat_tube_top = 120
+  rear.seatstays.offset = 0
+  rear.seatstays.dropout = 120
+  design
+}
+
+// An oval of these sizes is about as often wider than 182, once it's unrolled, as it's narrower.
+type NearLimit = Int where 50 <= it <= 66
+data Sizes { tall: NearLimit, wide: NearLimit }
+
+fn tubing(diameter: Mm, ends: [(Side, Sizes?)]) -> Tubing {
+  ovals = ends.filter_map(((at, sizes)) => {
+    sizes.map(its => Oval { at, tall: Mm(its.tall), wide: Mm(its.wide) })
+  })
+
+  Tubing { diameter, wall: 1, ovals }
+}
+
+// Goes by the last `around` of each template in the text report.
+fn warnings_due(printed: Str) -> List<Text> {
+  var due = List<Text>()
+  for block in printed.split_text("\nTEMPLATE for ").list()[1..] {
+    rows = block.lines()
+    (name, _) = rows[0].cut_text(", on ")
+    around = rows[rows.size - 1].words().first() else panic("a row begins with its around")
+    if (around.to_float() else panic("it's a number")) <= 182.0 { continue }
+    due.push(
+      "{name} is {around} mm wide, which is too wide for upright A4. "
+        + "Print it sideways or on a larger sheet, at full size."
+    )
+  }
+
+  due
+}
+
+// Each stretch of text between two tags that mentions A4.
+fn warnings_in(html: Str) -> List<Text> {
+  html.split('<')
+    .filter_map(part => part.cut('>').1)
+    .filter(text => text.contains("A4"))
+    .map(text => "{text}")
+}
+
+test "the page warns of just the templates over 182 wide, in order, before the first tube" (
+  ends: [Sizes?; 7],
+  down_tube_diameter: NearLimit,
+  paper: Paper,
+  is_down_tube_last: Bool,
+) {
+  set_time_limit(300s)
+  var design = large_frame()
+  design.paper = paper
+  design.seat_tube.tubing = tubing(70, [(:bottom, ends[0])])
+  design.down_tube.tubing = tubing(Mm(down_tube_diameter), [(:rear, ends[1]), (:front, ends[2])])
+  design.top_tube.tubing = tubing(40, [(:rear, ends[3]), (:front, ends[4])])
+  edit rear = design.rear else panic("the frame has stays")
+  rear.chainstays.tubing = tubing(30, [(:front, ends[5])])
+  rear.seatstays.tubing = tubing(30, [(:top, ends[6])])
+  if is_down_tube_last { design.order.sort_by(tube => tube == :down_tube) }
+
+  pieces = plan.pieces(design)
+  drawn = page(pieces).into_text()
+  due = warnings_due(report.text(pieces))
+  expect warnings_in(drawn) == due
+  expect warnings_in(drawn.cut_text("<section>").0) == due
+}
+
+test "a template that's exactly 182 wide gets no warning, and one that's a thousandth wider does" {
+  (tall, wide, around, warnings) = each((Mm(53), Mm(62.663), Mm(182), 0), (50, 65.354, 182.001, 1))
+  var design = large_frame()
+  design.down_tube.tubing.ovals = [Oval { at: each(Side.rear, :front), tall, wide }]
+  drawn = page(plan.pieces(design)).into_text()
+  expect drawn.contains("<line class=\"base\" x1=\"0\" y1=\"0\" x2=\"{around}\"")
+  expect warnings_in(drawn).size == warnings
 }
