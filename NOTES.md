@@ -13,6 +13,7 @@ None.
 7. The cut list is the same whatever the paper, and so is which frames can be made.
 8. A frame with no `paper`, or with 0, gets templates for the bare tube, and nothing that's printed mentions paper.
 9. Stock with no butts and just one oval end never has anything sawn off that end.
+10. The page warns of every template that's more than 182 wide, and of no other.
 
 ## Other rules
 - An oval holds for the half of the tube that's nearer its end. The halves meet midway along the center line, which runs to the middle of each joint. Widths, overhangs and collisions go by each half's own shape.

@@ -33,6 +33,7 @@ Wrap it printed side out, with the curve toward the end of the tube, and file st
 - Four marks name the sides of the tube as the rider sees them. Line up the marks of the same name at the two ends.
 - On an oval end, set the marks on the oval's axes. File square to the surface.
 - A template is as wide as the tube's circumference or its oval's perimeter, plus π times `paper`, so that its edges meet. On an oval, most of the extra goes where the sheet bends most. If `paper` is above 0, the report and the page both give it.
+- A template that's more than 182 wide won't fit upright A4. The page warns of each one before the first tube, in the order of the templates, and still draws it whole. Print it sideways or on a larger sheet, at full size. The text report has no warning.
 - The cut list gives the distance between the two base lines, and between the two cuts along each mark.
 - For a tube with `stock`, it says how much to saw off each end to reach the tips. Stock with no butts and just one oval is sawn only at its other end. An empty list counts as no butts, and an oval with equal sizes counts as an oval.
 
@@ -49,6 +50,7 @@ These rules hold for any frame, with or without ovals, and on any paper. They're
 - **The outline.** A cut is first measured at many points, called its *survey*. On the flat sheet, the outline and the path through those points are close: each point is within half your tolerance of the outline, and all of the outline is that near the path. The cut's depth is the height of the highest point. That the survey follows the true cut, so that the wrapped template meets your whole tolerance, is only tested.
 - **The butts.** A tube lies within its stock, every butt has at least `min_butt` left, and none reaches the cut at the other end. `saw off stock` and `butt remaining` are right, and no other safe way to saw the stock would leave the shorter butt longer. Stock is refused only if there's no safe way to saw it. All this relies on finding the tube's stock, its length and the depth of each cut, which is only tested.
 - **Ovals.** Stock with no butts and just one oval has nothing sawn off that end. An oval is accepted only at a mitered end, and only if the wall there is thinner than the oval's tightest radius. Finding that end's wall, and accepting every good oval, are only tested.
+- **Wide templates.** The check of a template gives a warning just if its last `around` is more than 182. That the page checks every template, and shows each warning, is only tested.
 - **All or nothing.** Nothing is printed to cut by unless every tube was worked out. The command exits with 2 if it refuses what's in the file, and with 1 if it finds that the frame can't be made. Otherwise it exits with 0 if all the output was written, and with 3 if it wasn't. That it refuses just the frames whose geometry is at fault, such as those whose tubes collide, is only tested.
 
 ## What's only tested
@@ -59,6 +61,8 @@ A separate model of solid rods, in src/model.tests and src/faults.tests, is comp
 - A frame that's refused really has the fault that's named, and one that's accepted has none. Collisions, overhangs, widths, `min_butt` and the seat tube's oval half are also tried on both sides of a limit.
 
 The cut list and the refusals are compared with and without `paper`, on generated frames and on both sides of those limits.
+
+The page's warnings are compared with the widths in the text report, on generated frames, and are tried on both sides of 182.
 
 Some joints are also worked out by hand, and the distance round an oval is compared with known perimeters and with a walk along its outline, or along the middle of a sheet that's wrapped round it. Reading the file, the messages and the layout of both printed forms have example tests, and nothing tests how a browser prints the page.
 

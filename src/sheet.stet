@@ -15,6 +15,9 @@ const skirt: Mm = 20
 // Room around a drawing, so that its outermost lines aren't clipped.
 const margin: Mm = 2
 
+// Upright A4 has 186 between the page's margins, and that has to hold the drawing's margins too.
+const widest_for_a4: Mm = 182
+
 const about_ovals: Html = """
    On an oval end, set the marks on the oval's axes: the left and right marks across
   its width, and the other two across its height.
@@ -22,6 +25,7 @@ const about_ovals: Html = """
 
 pub fn page(pieces: [Piece]) -> Html {
   ovals: Html = if pieces.all(piece => piece.tubing.ovals.is_empty()) { "" } else { about_ovals }
+  warnings = pieces.flat_map(piece => End.all.filter_map(end => width_warning(piece, end)))
   sections = pieces.map(piece => section(piece))
   """
     <!doctype html>
@@ -33,7 +37,7 @@ pub fn page(pieces: [Piece]) -> Html {
     printed side out with the curve toward the end of the tube. Keep a tube's two seams in line, and
     file straight through the wall. Lengths are in millimeters.{ovals}{about_paper(pieces)}</p>
     <div class="scale"></div>
-    {sections}
+    {warnings}{sections}
     """
 }
 
@@ -42,6 +46,19 @@ fn about_paper(pieces: [Piece]) -> Html {
   papers = pieces.filter_map(piece => piece.start?.paper else piece.finish?.paper)
   paper = papers.first_where(thickness => thickness > 0) else return ""
   " These templates are drawn for paper that is {report.size(paper)} mm thick."
+}
+
+fn width_warning(piece: Piece, end: End) -> Html? {
+  claim (result is not none)
+    == (piece.miter(end) is some(cut)
+      and cut.template.points.last() is some(edge)
+      and edge.around > 182)
+
+  width = try piece.miter(end)?.template.circumference
+  if width <= widest_for_a4 { return none }
+
+  fault = "{report.end_name(piece, end)} is {width} mm wide, which is too wide for upright A4."
+  "<p><strong>{fault} Print it sideways or on a larger sheet, at full size.</strong></p>\n"
 }
 
 fn section(piece: Piece) -> Html {

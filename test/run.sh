@@ -67,6 +67,11 @@ sed 's/"stack"/"paper": 2, &/' ovals.json | "$PROGRAM" > plan
 check_templates 1282.633
 cut_list | cmp - bare
 
+# The page draws all nine whole, and warns that none of them fits A4.
+sed 's/0.005/1/' frame.json | "$PROGRAM" --html > page
+test "$(grep -c '<svg width="1574.796mm"' page)" = 9
+test "$(grep -c 'is 1570.796 mm wide, which is too wide for upright A4' page)" = 9
+
 # A plan that couldn't be written out isn't a success.
 if [ -w /dev/full ]; then
   code=0
