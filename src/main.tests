@@ -3,6 +3,7 @@ import json
 import server/scenarios { CommandResult, run_command }
 import ./frame { Butt, Frame, Oval, Stock, Tubing }
 import ./mm { Mm }
+import ./parts { Tube }
 import ./samples { oval_chainstays_json, road_json, road_json_with }
 
 fn with_tool(scene: fn()) {
@@ -45,8 +46,6 @@ test "paper that's out of range exits with 2" with scenarios {
 
 test "a frame that can't be made exits with 1, and gets no templates" with scenarios {
   with_tool(() => {
-    expect run_command("", input: road_json_with(`"shell", `, ""))
-      == refusal(1, "the order leaves out shell")
     expect run_command("", input: road_json_with(`31.8`, `38`))
       == refusal(1, "down_tube sticks out past the sides of head_tube")
 
@@ -81,13 +80,12 @@ test "without a rear, just the main triangle is made, and the order may have no 
     printed = run_command("", input: front.replace(stays, "") + "\}")
     expect printed.exit_code == 0 and printed.stdout.count("TEMPLATE") == 5
     expect run_command("", input: front + "\}")
-      == refusal(1, "the order has left_chainstay, but the frame doesn't")
+      == refusal(2, "the order has left_chainstay, but the frame doesn't")
   })
 }
 
 test "every other refusal names the tube and its fault" with scenarios {
   (piece, replacement, message) = each(
-    (`"shell", `, `"shell", "shell", `, "the order has shell more than once"),
     (
       `"head_tube", "seat_tube", "down_tube"`,
       `"seat_tube", "down_tube", "head_tube"`,
@@ -159,6 +157,32 @@ fn with_chainstays(offset: Mm, tubing: Tubing) -> Frame {
   rear.chainstays.offset = offset
   rear.chainstays.tubing = tubing
   design
+}
+
+test "an order that repeats a tube or leaves one out exits with 2" with scenarios {
+  (piece, replacement, message) = each(
+    (`"shell", `, `"shell", "shell", `, "the order has shell more than once"),
+    (`"right_seatstay"`, `"right_seatstay", "top_tube"`, "the order has top_tube more than once"),
+    (`"shell", `, "", "the order leaves out shell"),
+    (`, "right_seatstay"`, "", "the order leaves out right_seatstay"),
+  )
+
+  with_tool(() => {
+    expect run_command("", input: road_json_with(piece, replacement)) == refusal(2, message)
+  })
+}
+
+test "a tube before its host exits with 1, unless the order is mistyped too" with scenarios {
+  var design = main_triangle()
+  design.order = [:seat_tube, :shell, :head_tube, :down_tube, :top_tube]
+  (extra, exit_code, message): (Tube?, u8, Str) = each(
+    (none, 1, "seat_tube ends on shell, so it has to come later in the order"),
+    (:left_chainstay, 2, "the order has left_chainstay, but the frame doesn't"),
+    (:top_tube, 2, "the order has top_tube more than once"),
+  )
+
+  if extra is some(tube) { design.order.push(tube) }
+  expect_refusal(design, exit_code, message)
 }
 
 test "an oval that's wider than its host exits with 1" with scenarios {
