@@ -19,11 +19,14 @@ pub spec fn is_before(order: [Tube], first: Tube, second: Tube) -> Bool {
   order.find(first) is some(i) and order.find(second) is some(j) and i < j
 }
 
-// Whether the order has each of the frame's tubes once, after the tubes that it ends on.
-pub spec fn is_good_order(order: [Tube], tubes: [Tube]) -> Bool {
+// Whether the order has each of the frame's tubes once, and no others.
+pub spec fn has_each_once(order: [Tube], tubes: [Tube]) -> Bool {
   (every tube: Tube { order.has(tube) == tubes.has(tube) })
     and (every at in 0..order.size { not order[..at].has(order[at]) })
-    and (every tube in order { follows_its_hosts(order, tube) })
+}
+
+pub spec fn is_good_order(order: [Tube], tubes: [Tube]) -> Bool {
+  has_each_once(order, tubes) and (every tube in order { follows_its_hosts(order, tube) })
 }
 
 spec fn follows_its_hosts(order: [Tube], tube: Tube) -> Bool {
@@ -45,6 +48,9 @@ pub spec fn BadOrder.is_true_of(self, order: [Tube], tubes: [Tube]) -> Bool {
 pub fn check_order(order: [Tube], tubes: [Tube]) {
   claim succeeds == is_good_order(order, tubes)
   claim if fails BadOrder(reason) { reason.is_true_of(order, tubes) }
+
+  // A mistyping is reported first, wherever it is in the order.
+  claim if fails BadOrder(:before_host(_, _)) { has_each_once(order, tubes) }
 
   for tube in tubes {
     if not order.has(tube) { fail BadOrder.missing(tube) }

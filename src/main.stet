@@ -4,6 +4,7 @@
 import cli
 import io
 import system
+import ./assembly
 import ./frame
 import ./plan
 import ./report
@@ -42,7 +43,10 @@ fn main() -> u8 {
 
   // A script can trust the exit code. These are README.md's numbers, so that a slip in one of the
   // constants above doesn't change the claim too.
-  claim if plan.pieces failed _ { result == 1 }
+  claim every plan.pieces(planned) failed _ {
+    result == if assembly.has_each_once(planned.order, planned.tubes()) { 1 } else { 2 }
+  }
+
   claim if frame.read failed _ { result == 2 }
   claim if io.write_stdout failed _ { result == 3 }
   claim if io.write_stdout returned _ { result == 0 }
