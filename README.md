@@ -5,7 +5,7 @@ Turns a bicycle frame's dimensions into tube lengths and wraparound cutting temp
     tmp/main examples/road.json                            # the cut list and every coordinate
     tmp/main --html examples/road.json > tmp/road.html     # full-size templates, to print at 100%
 
-It exits with 1 if the frame can't be made, 2 if the input is wrong, and 3 if the output was lost.
+It exits with 1 if the frame can't be made, 2 if the input is wrong, and 3 if the output was lost. An order that repeats a tube, leaves one out or names one that the frame doesn't have is wrong input. One whose only fault is a tube that comes before its host can't be made.
 
 ## Describing a frame
 Start from [examples/road.json](examples/road.json). Lengths are in millimeters, with up to three decimal places, and are measured along center lines. Tubes are straight, and round unless an end has an oval, as in [examples/oval_chainstays.json](examples/oval_chainstays.json).
@@ -44,14 +44,14 @@ A later tube is cut to fit an earlier one's unfiled shape. So where three tubes 
 ## What's proved
 These rules hold for any frame, with or without ovals, and on any paper. They're about the figures that are worked out. That your file is read rightly, and that the report and the page show those figures rightly, are only tested. The proofs don't rule out a crash.
 
-- **The order.** An order is accepted if it has each tube once, after the tubes that it ends on. Any other is refused, for a true reason. Every tube in the order is worked out.
+- **The order.** An order is accepted if it has each tube once, after the tubes that it ends on. Any other is refused, for a true reason, and a mistyping is reported ahead of a tube that comes before its host. Every tube in the order is worked out.
 - **Who fits whom.** Each end is cut to fit the earlier tubes of its joint, and no others. Of two tubes that end on the same one, just one gives way. Which tube ends on which, where each tube lies, and the shapes of the tubes and their cuts, are only tested.
 - **Closing.** Every template closes exactly on its starting height. That it runs from one edge to the other and never turns back is checked on every run. Its width, with the allowance for `paper`, and the places of its marks are only tested.
 - **The outline.** A cut is first measured at many points, called its *survey*. On the flat sheet, the outline and the path through those points are close: each point is within half your tolerance of the outline, and all of the outline is that near the path. The cut's depth is the height of the highest point. That the survey follows the true cut, so that the wrapped template meets your whole tolerance, is only tested.
 - **The butts.** A tube lies within its stock, every butt has at least `min_butt` left, and none reaches the cut at the other end. `saw off stock` and `butt remaining` are right, and no other safe way to saw the stock would leave the shorter butt longer. Stock is refused only if there's no safe way to saw it. All this relies on finding the tube's stock, its length and the depth of each cut, which is only tested.
 - **Ovals.** Stock with no butts and just one oval has nothing sawn off that end. An oval is accepted only at a mitered end, and only if the wall there is thinner than the oval's tightest radius. Finding that end's wall, and accepting every good oval, are only tested.
 - **Wide templates.** The check of a template gives a warning just if its last `around` is more than 182. That the page checks every template, and shows each warning, is only tested.
-- **All or nothing.** Nothing is printed to cut by unless every tube was worked out. The command exits with 2 if it refuses what's in the file, and with 1 if it finds that the frame can't be made. Otherwise it exits with 0 if all the output was written, and with 3 if it wasn't. That it refuses just the frames whose geometry is at fault, such as those whose tubes collide, is only tested.
+- **All or nothing.** Nothing is printed to cut by unless every tube was worked out. The command exits with 2 if it refuses what's in the file, which includes any order that doesn't have just the frame's tubes, once each. It exits with 1 if it finds that any other frame can't be made. Otherwise it exits with 0 if all the output was written, and with 3 if it wasn't. That it refuses just the frames whose geometry is at fault, such as those whose tubes collide, is only tested.
 
 ## What's only tested
 A separate model of solid rods, in src/model.tests and src/faults.tests, is compared with generated frames, ovals, orders, stock, paper and mistyped dimensions:

@@ -15,6 +15,14 @@ BadOrder is Shown {
   }
 }
 
+// Whether the order is written wrongly, as opposed to being one that can't be followed.
+pub fn BadOrder.is_mistyped(self) -> Bool {
+  match self {
+    :missing(_) | :repeated(_) | :not_in_frame(_) => true
+    :before_host(_, _) => false
+  }
+}
+
 pub spec fn is_before(order: [Tube], first: Tube, second: Tube) -> Bool {
   order.find(first) is some(i) and order.find(second) is some(j) and i < j
 }
@@ -59,13 +67,17 @@ pub fn check_order(order: [Tube], tubes: [Tube]) {
   // Without this step and the invariants below, the proof is only sometimes found.
   prove every tube in tubes { order.has(tube) }
   for at, tube in order {
-    // Each tube so far is in the frame, is new, and follows its hosts.
-    invariant every i in 0..at {
-      tubes.has(order[i]) and not order[..i].has(order[i]) and follows_its_hosts(order, order[i])
-    }
+    // Each tube so far is in the frame, and is new.
+    invariant every i in 0..at { tubes.has(order[i]) and not order[..i].has(order[i]) }
 
     if not tubes.has(tube) { fail BadOrder.not_in_frame(tube) }
     if order[..at].has(tube) { fail BadOrder.repeated(tube) }
+  }
+
+  prove has_each_once(order, tubes)
+  for at, tube in order {
+    invariant every i in 0..at { follows_its_hosts(order, order[i]) }
+
     for end in End.all {
       if host(tube, end) is some(hub) and not order[..at].has(hub) {
         fail BadOrder.before_host(tube, hub)

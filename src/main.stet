@@ -4,7 +4,7 @@
 import cli
 import io
 import system
-import ./assembly
+import ./assembly { BadOrder }
 import ./frame
 import ./plan
 import ./report
@@ -62,7 +62,11 @@ fn main() -> u8 {
   }
 
   design = frame.read(source) catch e { return complain(bad_input, "{e}") }
-  pieces = plan.pieces(design) catch e { return complain(cannot_be_made, "{e}") }
+  pieces = plan.pieces(design) catch e {
+    is_mistyped = e is BadOrder(reason) and reason.is_mistyped()
+    return complain(if is_mistyped { bad_input } else { cannot_be_made }, "{e}")
+  }
+
   output = if options.html { sheet.page(pieces).into_text() } else { report.text(pieces) }
   io.write_stdout(output) catch e {
     return complain(output_lost, "the output is incomplete: {e}")

@@ -124,6 +124,7 @@ pub fn pieces(frame: Frame) -> List<Piece> {
   claim if succeeds { result.map(piece => piece.tube) == frame.order }
   claim (fails BadOrder(_)) == not assembly.is_good_order(frame.order, frame.tubes())
   claim if fails BadOrder(reason) { reason.is_true_of(frame.order, frame.tubes()) }
+  claim if fails BadOrder(:before_host(_, _)) { assembly.has_each_once(frame.order, frame.tubes()) }
   claim if succeeds {
     every piece in result {
       piece.tubing == frame.tubing(piece.tube) and is_well_trimmed(piece, frame.min_butt)
