@@ -64,6 +64,24 @@ test "a tube that its stock can't give is refused" with scenarios {
   })
 }
 
+// The seat tube's cut is 5.153 deep.
+test "a cut that goes beyond a butt says how far, whatever min_butt is" with scenarios {
+  (butt, min_butt, fault) = each(
+    ("3", "0.000", "go 2.153 past"),
+    ("3", "40.000", "go 2.153 past"),
+    ("5.152", "0.000", "go 0.001 past"),
+    ("5.153", "0.001", "leave 0.000 of"),
+    ("5.154", "40.000", "leave 0.001 of"),
+  )
+
+  input = road_json_with(`"length": 120`, "\"length\": {butt}")
+    .replace(`"min_butt": 40`, "\"min_butt\": {min_butt}")
+  with_tool(() => {
+    expect run_command("", input: input)
+      == refusal(1, "the cut would {fault} seat_tube's bottom butt, and min_butt is {min_butt}")
+  })
+}
+
 test "min_butt is 40 if it's left out" with scenarios {
   unstated = road_json_with(`"min_butt": 40,`, "").replace(`"length": 120`, `"length": 45`)
   with_tool(() => {
@@ -105,7 +123,7 @@ test "every other refusal names the tube and its fault" with scenarios {
     (
       `"length": 100`,
       `"length": 10`,
-      "the cut would leave 0.000 of down_tube's front butt, and min_butt is 40.000",
+      "the cut would go 10.443 past down_tube's front butt, and min_butt is 40.000",
     ),
     (
       "130, \"wall\": 0.8 \},\n          \{ \"at\": \"front\", \"length\": 90",
