@@ -177,6 +177,23 @@ fn with_chainstays(offset: Mm, tubing: Tubing) -> Frame {
   design
 }
 
+test "if both butts are too short the rear one is named, even if the cut goes past the other"
+    with scenarios {
+  var design = main_triangle()
+  butts: List<Butt> = [
+    Butt { at: :rear, length: 90, wall: 0.8 },
+    Butt { at: :front, length: 10, wall: 0.8 },
+  ]
+  design.down_tube.tubing.stock = Stock { length: 650, butts }
+
+  // All 55.763 of the spare length comes off the rear, where the cut is 13.107 deep.
+  expect_refusal(
+    design,
+    1,
+    "the cut would leave 21.130 of down_tube's rear butt, and min_butt is 40.000",
+  )
+}
+
 test "an order that repeats a tube or leaves one out exits with 2" with scenarios {
   (piece, replacement, message) = each(
     (`"shell", `, `"shell", "shell", `, "the order has shell more than once"),

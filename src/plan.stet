@@ -26,7 +26,8 @@ UnfitStock is Shown {
       :too_short(needed) => "{@tube.name} needs stock that's at least {needed} long"
       :too_little_butt(end, left) => {
         butt = "{@tube.name}'s {@tube.side_of(end).name} butt"
-        "the cut would leave {max(left, 0)} of {butt}, and min_butt is {@min_butt}"
+        fault = if left < 0 { "go {-left} past" } else { "leave {left} of" }
+        "the cut would {fault} {butt}, and min_butt is {@min_butt}"
       }
       :butt_too_long(end) =>
         "{@tube.name}'s {@tube.side_of(end).name} butt would run into the cut at its thin end"

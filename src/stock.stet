@@ -26,7 +26,7 @@ pub data Trim { off_start: Mm, off_finish: Mm, start_butt_left: Mm?, finish_butt
 
 pub type Unfit =
   | too_short(needed: Mm)
-  | too_little_butt(End, left: Mm)
+  | too_little_butt(End, left: Mm)  // It's negative if the cut goes past the butt.
   | butt_too_long(End)  // It runs into the cut at the other end, which was traced for a thin wall.
 
 // Whether the tube is sound if its tip is `off_start` from the start of the stock. The positions
