@@ -26,7 +26,7 @@ None.
 - `min_butt` is measured from the deepest point of a cut, and applies to square cuts too. A butt is thicker on the inside, and has no taper, so enter only its full-thickness length.
 - The sheet bends about the middle of its thickness, so it gains its extra width where it turns: half of `paper` for each radian. That's even round a round tube, and mostly at the two sharp bends of an oval. Heights don't change.
 - The tolerance is measured on the tube, with the template wrapped round it.
-- A pointed tip may come out blunt by up to the tolerance or 0.1 mm, whichever is less. The length from tip to tip is then that much shorter.
+- In the cut list, a pointed tip may come out blunt by up to the tolerance or 0.1 mm, whichever is less. The length from tip to tip is then that much shorter. A template's tip need only be within the tolerance, like the rest of its outline.
 - Only the first fault in a frame is reported. If both of a tube's butts are too short, that's the rear, bottom or right one, even if the cut goes past the other.
 - A refusal for too little butt says how much the cut would leave, or how far it would go past if its deepest point is beyond the butt. Both figures are for stock that's trimmed as above.
 - Lengths go up to 10 m, diameters and an oval's sizes from 1 to 500 mm, and the tolerance down to 0.005 mm, since coordinates are in thousandths. Angles are between 0 and 180 degrees. An unknown field is refused.

@@ -39,7 +39,7 @@ Wrap it printed side out, with the curve toward the end of the tube, and file st
 
 **An oval end can still be sawn** if the stock has two ovals, or if it has any butt, since the butts come first. If you bought such a tube already oval, check what the cut list takes off that end before you saw it.
 
-A later tube is cut to fit an earlier one's unfiled shape. So where three tubes meet, a small groove can be left at the edge of the earlier cut, whatever the tolerance. It's about 1 mm if the walls are 2 mm thick.
+A later tube is cut to fit an earlier one's unfiled shape. So where three tubes meet, a small groove can be left at the edge of the earlier cut, whatever the tolerance. It's about 1 mm if the walls are 2 mm thick. If a much larger tube comes second, and the two meet their host at nearly one point, its cut can also leave an open slit on each side, about 1 mm wide and a few long. The command doesn't warn of that, so put the larger tube first.
 
 ## What's proved
 These rules hold for any frame, with or without ovals, and on any paper. They're about the figures that are worked out. That your file is read rightly, and that the report and the page show those figures rightly, are only tested. The proofs don't rule out a crash.

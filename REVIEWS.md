@@ -13,8 +13,8 @@ No bug was found.
 - **Size.** A 10 m frame of 500 mm tubes, whose stays overlap for meters, takes 15 s and 890 MB at a tolerance of 0.005 on 2 mm paper. The road frame takes half a second.
 
 ### For the owner to decide
-1. **Should stock be sawn at its oval end?** In examples/oval_chainstays.json, give the chainstays `"stock": {"length": 430}`. The cut list saws 56.385 off the front, which is the oval end, and nothing off the rear. That's NOTES.md's rule for stock with no butts. But if the stay was bought already oval, it could lose much of its oval, and the template wouldn't fit what's left.
-2. **Should a template that's too wide to print be split, or come with a warning?** A down tube with an oval 50 tall and 70 wide, on 0.3 paper, is drawn 194.7 mm wide. Upright A4 has 186 mm between the page's margins. There was no browser to see whether it's clipped or shrunk.
+1. **Should stock be sawn at its oval end?** In examples/oval_chainstays.json, give the chainstays `"stock": {"length": 430}`. The cut list saws 56.385 off the front, which is the oval end, and nothing off the rear. That's NOTES.md's rule for stock with no butts. But if the stay was bought already oval, it could lose much of its oval, and the template wouldn't fit what's left. *Settled: not if it has no butts and just one oval.*
+2. **Should a template that's too wide to print be split, or come with a warning?** A down tube with an oval 50 tall and 70 wide, on 0.3 paper, is drawn 194.7 mm wide. Upright A4 has 186 mm between the page's margins. There was no browser to see whether it's clipped or shrunk. *Settled: the page warns of it.*
 
 The groove where three tubes meet, which the owner has accepted, is as README.md says. The widest found was 0.7 mm with 0.9 mm walls, and 1.2 mm with 2 mm walls.
 
@@ -34,8 +34,8 @@ No bug was found.
 The page still hasn't been seen or printed, since there was no browser.
 
 ### For the owner to decide
-1. **Should a cut that leaves an open slit be refused, or come with a warning?** In examples/road.json, put `top_tube` before `down_tube`, and make it 25.4 in diameter. Make the shell and the head tube 46 in diameter, and the head tube 80 long. Give the down tube `{"diameter": 44.5, "wall": 0.8}`, 55 above the head tube's bottom. Its front template steps by 4.565 at `around` 14.098. Beside the step, the wall stands in open air between the head tube and the top tube, and it's filed away with the notch. That leaves a slit on each side, about 1 mm wide and up to 4.5 mm long, even at a tolerance of 0.005. The outline is right for a tube that slides into its joint, but README.md warns only of the groove. It was seen only where a much larger tube comes second, and the two center lines meet the head tube within 3 mm of each other. With the down tube first, this frame has no slit.
-2. **Does NOTES.md's 0.1 mm limit on a blunt tip apply to the template, or just to the cut list?** Give examples/road.json a `tolerance` of 1. The cut list puts the left seatstay's tip 18.047 above its base line, but its template rises only to 17.723. So the filed stay is 0.324 shorter than its `length, tip to tip`. That's within the tolerance, and no tip was seen to lose more than half of it. If that's fine, the note should say that the limit is the cut list's.
+1. **Should a cut that leaves an open slit be refused, or come with a warning?** In examples/road.json, put `top_tube` before `down_tube`, and make it 25.4 in diameter. Make the shell and the head tube 46 in diameter, and the head tube 80 long. Give the down tube `{"diameter": 44.5, "wall": 0.8}`, 55 above the head tube's bottom. Its front template steps by 4.565 at `around` 14.098. Beside the step, the wall stands in open air between the head tube and the top tube, and it's filed away with the notch. That leaves a slit on each side, about 1 mm wide and up to 4.5 mm long, even at a tolerance of 0.005. The outline is right for a tube that slides into its joint, but README.md warns only of the groove. It was seen only where a much larger tube comes second, and the two center lines meet the head tube within 3 mm of each other. With the down tube first, this frame has no slit. *Settled: it's accepted, and README.md warns of it.*
+2. **Does NOTES.md's 0.1 mm limit on a blunt tip apply to the template, or just to the cut list?** Give examples/road.json a `tolerance` of 1. The cut list puts the left seatstay's tip 18.047 above its base line, but its template rises only to 17.723. So the filed stay is 0.324 shorter than its `length, tip to tip`. That's within the tolerance, and no tip was seen to lose more than half of it. If that's fine, the note should say that the limit is the cut list's. *Settled: it's just the cut list's.*
 
 ### Harmless oddities
 - An order that repeats a tube or leaves one out exits with 1, though README.md gives 2 for wrong input. The tests expect 1.
