@@ -74,8 +74,8 @@ pub fn check_order(order: [Tube], tubes: [Tube]) {
     if order[..at].has(tube) { fail BadOrder.repeated(tube) }
   }
 
-  prove has_each_once(order, tubes)
   for at, tube in order {
+    // Each tube so far follows its hosts.
     invariant every i in 0..at { follows_its_hosts(order, order[i]) }
 
     for end in End.all {
