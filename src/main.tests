@@ -162,13 +162,6 @@ fn expect_refusal(design: Frame, exit_code: u8, message: Str) {
   })
 }
 
-fn main_triangle() -> Frame {
-  var design = samples.road()
-  design.rear = none
-  design.order.truncate(5)
-  design
-}
-
 fn with_chainstays(offset: Mm, tubing: Tubing) -> Frame {
   var design = samples.road()
   edit rear = design.rear else panic("the road frame has stays")
@@ -179,7 +172,7 @@ fn with_chainstays(offset: Mm, tubing: Tubing) -> Frame {
 
 test "if both butts are too short the rear one is named, even if the cut goes past the other"
     with scenarios {
-  var design = main_triangle()
+  var design = samples.main_triangle()
   butts: List<Butt> = [
     Butt { at: :rear, length: 90, wall: 0.8 },
     Butt { at: :front, length: 10, wall: 0.8 },
@@ -208,7 +201,7 @@ test "an order that repeats a tube or leaves one out exits with 2" with scenario
 }
 
 test "a tube before its host exits with 1, unless the order is mistyped too" with scenarios {
-  var design = main_triangle()
+  var design = samples.main_triangle()
   design.order = [:seat_tube, :shell, :head_tube, :down_tube, :top_tube]
   (extra, exit_code, message): (Tube?, u8, Str) = each(
     (none, 1, "seat_tube ends on shell, so it has to come later in the order"),
@@ -221,7 +214,7 @@ test "a tube before its host exits with 1, unless the order is mistyped too" wit
 }
 
 test "an oval that's wider than its host exits with 1" with scenarios {
-  var design = main_triangle()
+  var design = samples.main_triangle()
   design.top_tube.tubing = Tubing {
     diameter: 31.8,
     wall: 0.6,
@@ -247,7 +240,7 @@ test "an oval cut that would leave too little butt exits with 1" with scenarios 
 }
 
 test "a tube that would touch the seat tube's oval half exits with 1" with scenarios {
-  var design = main_triangle()
+  var design = samples.main_triangle()
   design.seat_tube.tubing.ovals = [Oval { at: :bottom, tall: 24, wide: 33 }]
   design.top_tube.below_seat_tube_top = 265
   design.top_tube.tubing = Tubing { diameter: 25.4, wall: 0.6 }
@@ -274,7 +267,7 @@ test "a wall that's as thick as its oval's tightest radius exits with 2" with sc
 
 test "a template that's too wide for A4 is drawn whole, and only the page warns of it"
     with scenarios {
-  var design = main_triangle()
+  var design = samples.main_triangle()
   design.paper = 0.3
   design.shell.width = 100
   design.shell.tubing.diameter = 56

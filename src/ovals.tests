@@ -5,22 +5,8 @@ import ./plan
 import ./report
 import ./samples
 
-fn rough_road() -> Frame {
-  var road = samples.road()
-  road.tolerance = 50
-  road.top_tube.below_seat_tube_top = 30
-  road
-}
-
-fn main_triangle() -> Frame {
-  var road = rough_road()
-  road.rear = none
-  road.order.truncate(5)
-  road
-}
-
 fn with_oval_stays() -> Frame {
-  var road = rough_road()
+  var road = samples.owners_road()
   edit rear = road.rear else panic("the road frame has stays")
   rear.chainstays.dropout = 13
   rear.chainstays.tubing = Tubing {
@@ -214,7 +200,7 @@ test "oval chainstays and tapered seatstays" {
 }
 
 test "a down tube that's oval at both ends, cut to fit an oval seat tube" {
-  var road = main_triangle()
+  var road = samples.without_stays(samples.owners_road())
   road.seat_tube.tubing.ovals = [Oval { at: :bottom, tall: 24, wide: 33 }]
   road.down_tube.tubing.ovals = [
     Oval { at: :front, tall: 36, wide: 27 },
@@ -321,7 +307,7 @@ test "a down tube that's oval at both ends, cut to fit an oval seat tube" {
 }
 
 test "an oversize top tube, squeezed to the width of the seat tube" {
-  var road = main_triangle()
+  var road = samples.without_stays(samples.owners_road())
   road.top_tube.tubing = Tubing {
     diameter: 31.8,
     wall: 0.6,
@@ -483,7 +469,7 @@ test "stays with no butts are sawn at their round ends, even if the oval is a ci
 }
 
 test "stock with no butts is sawn at its top or front if it has a bottom oval, two ovals or none" {
-  var road = main_triangle()
+  var road = samples.without_stays(samples.owners_road())
   road.seat_tube.tubing = Tubing {
     diameter: 28.6,
     wall: 0.9,
@@ -542,7 +528,7 @@ test "stock with no butts is sawn at its top or front if it has a bottom oval, t
 }
 
 test "a butt comes first, so the oval at the other end is sawn" {
-  var road = main_triangle()
+  var road = samples.without_stays(samples.owners_road())
   road.top_tube.tubing = Tubing {
     diameter: 28.6,
     wall: 0.5,

@@ -5,12 +5,10 @@ import ./plan
 import ./report
 import ./samples
 
-fn rough_road(paper: Paper) -> Frame {
-  var road = samples.road()
-  road.tolerance = 50
+fn with_raised_down_tube(paper: Paper) -> Frame {
+  var road = samples.owners_road()
   road.paper = paper
   road.down_tube.above_head_tube_bottom = 41
-  road.top_tube.below_seat_tube_top = 30
   road
 }
 
@@ -70,9 +68,7 @@ const main_triangle_cut_list = """
   """
 
 fn expect_main_triangle(paper: Paper, templates: Str) {
-  var road = rough_road(paper)
-  road.rear = none
-  road.order.truncate(5)
+  road = samples.without_stays(with_raised_down_tube(paper))
   expect report.text(plan.pieces(road)) == "{main_triangle_cut_list}\n\n{templates}"
 }
 
@@ -212,7 +208,7 @@ test "the thickest card" {
 }
 
 test "a whole frame on thin card" {
-  var road = rough_road(0.25)
+  var road = with_raised_down_tube(paper: 0.25)
   if edit road.rear is some(rear) {
     rear.chainstays.offset = 17
     rear.seatstays.offset = 5

@@ -97,7 +97,7 @@ test "oval ends fit the model, whether they're tall, wide or nearly flat" {
 }
 
 test "round and oval tubes fit the model where they're cut to fit earlier ovals" {
-  var frame = rough_road()
+  var frame = samples.road_without_stock()
   frame.tolerance = 0.05
   frame.paper = each(Paper(0), 2)
   frame.seat_tube.tubing.ovals = [Oval { at: :bottom, tall: 24, wide: 33 }]
@@ -123,7 +123,7 @@ test "round and oval tubes fit the model where they're cut to fit earlier ovals"
 
 test "a tall oval doesn't come out through the far side of its host" {
   // The stays' flat ends would stand out in front of the seat tube, and notch the top tube.
-  var frame = rough_road()
+  var frame = samples.road_without_stock()
   frame.top_tube.below_seat_tube_top = 75
   frame.order = frame.order.sorted_by(tube => tube == :top_tube)
   if edit frame.rear is some(rear) {
@@ -384,16 +384,6 @@ test "on any paper, the templates fit the model, and the cut list or the refusal
   _ = faults.expect_right_verdict(wrapped)
 }
 
-// With no stock, a tube can be any length.
-fn rough_road() -> Frame {
-  var frame = samples.road()
-  frame.tolerance = 0.4
-  frame.seat_tube.tubing.stock = none
-  frame.down_tube.tubing.stock = none
-  frame.top_tube.tubing.stock = none
-  frame
-}
-
 // One dimension that's been mistyped, by up to a factor of ten or down to nothing. Generated
 // numbers are often near 0, so that stands for a frame that can still be made.
 type Percent = Int where -100 <= it <= 900
@@ -467,7 +457,7 @@ test "a frame with mistyped dimensions is refused for a real fault, or else stil
   slips: [Slip; 2],
 ) {
   set_time_limit(300s)
-  var frame = rough_road()
+  var frame = samples.road_without_stock()
   for slip in slips { slip.apply(edit frame) }
 
   _ = faults.expect_right_verdict(frame)
@@ -478,7 +468,7 @@ test "a mistyped frame with ovals is refused for a real fault, or else still fit
   squeezes: [Squeeze?; 7],
 ) {
   set_time_limit(300s)
-  var frame = rough_road()
+  var frame = samples.road_without_stock()
   for slip in slips { slip.apply(edit frame) }
 
   squeeze_ends(edit frame, squeezes)
@@ -507,7 +497,7 @@ table Limit             | good: Mm | bad: Mm | fault: Str {
 }
 
 fn Limit.frame(self, value: Mm) -> Frame {
-  var frame = rough_road()
+  var frame = samples.road_without_stock()
   edit rear = frame.rear else panic("the road frame has stays")
   match self {
     :dropped_top_tube => frame.top_tube.below_seat_tube_top = value
@@ -595,7 +585,7 @@ test "the marks are named for the way they face, however far a tube leans" {
 }
 
 test "the base line is at the very bottom of a narrow notch" {
-  var frame = rough_road()
+  var frame = samples.road_without_stock()
   frame.seat_tube.length = 1512
   frame.seat_tube.angle = 9.0 * 180.0 / 1002.0
   model.expect_frame_fits(frame, pieces(frame))
@@ -620,7 +610,7 @@ test "a rim that's flush with the end of its host is accepted, and one that's pa
 }
 
 test "a shell that's narrower than the seat tube is refused, even if it covers the bore" {
-  var frame = rough_road()
+  var frame = samples.road_without_stock()
   frame.shell.width = 28.56
   expect faults.expect_right_verdict(frame) == "overhang"
 }

@@ -15,20 +15,43 @@ pub fn road_json_with(piece: Str, replacement: Str) -> Text {
   road_json.replace(piece, replacement)
 }
 
+pub fn without_stays(take design: Frame) -> Frame {
+  design.rear = none
+  tubes = design.tubes()
+  design.order.retain(tube => tubes.has(tube))
+  design
+}
+
+fn without_stock(take design: Frame) -> Frame {
+  design.seat_tube.tubing.stock = none
+  design.down_tube.tubing.stock = none
+  design.top_tube.tubing.stock = none
+  design
+}
+
+pub fn main_triangle() -> Frame { without_stays(road()) }
+
+// With no stock, a tube can be any length. The looser tolerance keeps the model quick.
+pub fn road_without_stock() -> Frame { Frame { ..without_stock(road()), tolerance: 0.4 } }
+
+// The road frame as the owner's own plans have it. Its top tube meets the seat tube 5 higher, and
+// its tolerance is so loose that a template has only its marks.
+pub fn owners_road() -> Frame {
+  var sample = road()
+  sample.tolerance = 50
+  sample.top_tube.below_seat_tube_top = 30
+  sample
+}
+
 // A frame that's easy to work out by hand. Its seat tube and head tube are vertical, its top tube
 // is level and 400 long, and its down tube is the long side of a 3-4-5 triangle. It has no stays
 // and no butts.
 pub fn square() -> Frame {
-  var sample = road()
-  sample.rear = none
-  sample.order.truncate(5)
+  var sample = without_stock(main_triangle())
   sample.reach = 400
   sample.stack = 410
   sample.head_tube.angle = 90.0
   sample.seat_tube.angle = 90.0
   sample.seat_tube.length = 420
-  sample.seat_tube.tubing.stock = none
-  sample.down_tube.tubing.stock = none
-  sample.top_tube.tubing.stock = none
   sample
 }
