@@ -1,6 +1,6 @@
 import ./frame { Oval }
 import ./mm { Mm }
-import ./samples
+import ./samples { rear_of }
 
 fn center_lengths(frame: Frame) -> List<Mm> {
   layout = Layout.of(frame)
@@ -55,39 +55,36 @@ test "a dropped top tube is refused once it reaches the tubes at the shell" {
   expect Layout.of(frame) fails :collision(:down_tube, :top_tube)
 }
 
-fn road_with_rear(change: fn(edit Rear)) -> Frame {
+test "a seatstay's offset counts toward its width" {
   var frame = samples.road()
-  if edit frame.rear is some(rear) { change(edit rear) }
+  rear_of(edit frame).seatstays.offset = 6.3
+  expect Layout.of(frame) succeeds
+
+  rear_of(edit frame).seatstays.offset = 6.301
+  expect Layout.of(frame) fails :too_wide(:left_seatstay, :seat_tube)
+}
+
+fn road_with_dropouts(dropout: Mm) -> Frame {
+  var frame = samples.road()
+  edit rear = rear_of(edit frame)
+  rear.seatstays.dropout = dropout
+  rear.chainstays.dropout = dropout
   frame
 }
 
-test "a seatstay's offset counts toward its width" {
-  expect Layout.of(road_with_rear(rear => rear.seatstays.offset = 6.3)) succeeds
-  expect Layout.of(road_with_rear(rear => rear.seatstays.offset = 6.301)) fails :too_wide(
-    :left_seatstay, :seat_tube,
-  )
-}
-
 test "a dropout has to keep its two stays apart, and leave them some length" {
-  expect Layout.of(road_with_rear(rear => {
-    rear.seatstays.dropout = 10
-    rear.chainstays.dropout = 10
-  })) fails :collision(:left_chainstay, :left_seatstay)
+  expect Layout.of(road_with_dropouts(10)) fails :collision(:left_chainstay, :left_seatstay)
 
-  expect Layout.of(road_with_rear(rear => rear.chainstays.dropout = 418)) fails :no_length(
-    :left_chainstay
-  )
+  var frame = samples.road()
+  rear_of(edit frame).chainstays.dropout = 418
+  expect Layout.of(frame) fails :no_length(:left_chainstay)
 }
 
 test "a dropout need only be long enough for the stays' square ends to clear" {
   // The stays are 65.6 degrees apart, with a sine of 0.9107 and a cosine of 0.4130. The chainstay's
   // rim is the last to touch, and leaves the seatstay's side at (8 + 11.1 * 0.4130) / 0.9107.
   dropout = each(Mm(13.81), 13.83, 17)
-  frame = road_with_rear(rear => {
-    rear.seatstays.dropout = dropout
-    rear.chainstays.dropout = dropout
-  })
-
+  frame = road_with_dropouts(dropout)
   if dropout > 13.82 {
     expect Layout.of(frame) succeeds
   } else {
@@ -114,11 +111,10 @@ test "a splayed seatstay turns some of its oval's height across the seat tube" {
   // The way across is 0.1018 along the stay's tall axis and 0.9948 along its wide one. So 24 by 12
   // reaches hypot(12 * 0.1018, 6 * 0.9948), or 6.093, which leaves 8.207 of 14.3 for the offset.
   offset = each(Mm(8.2), 8.21)
-  frame = road_with_rear(rear => {
-    rear.seatstays.offset = offset
-    rear.seatstays.tubing.ovals = [Oval { at: :top, tall: 24, wide: 12 }]
-  })
-
+  var frame = samples.road()
+  edit rear = rear_of(edit frame)
+  rear.seatstays.offset = offset
+  rear.seatstays.tubing.ovals = [Oval { at: :top, tall: 24, wide: 12 }]
   if offset < 8.207 {
     expect Layout.of(frame) succeeds
   } else {
@@ -127,13 +123,12 @@ test "a splayed seatstay turns some of its oval's height across the seat tube" {
 }
 
 test "each half of a tube collides by its own shape" {
-  // As in the test above, round stays of 22.2 collide at this dropout.
-  expect Layout.of(road_with_rear(rear => {
-    rear.seatstays.dropout = 13
-    rear.chainstays.dropout = 13
-    rear.chainstays.tubing.diameter = 12.5
-    rear.chainstays.tubing.ovals = [Oval { at: :front, tall: 30, wide: 22.2 }]
-  })) succeeds
+  // Chainstays that were 22.2 all along would collide with the seatstays at this dropout.
+  var tapered = road_with_dropouts(13)
+  edit tubing = rear_of(edit tapered).chainstays.tubing
+  tubing.diameter = 12.5
+  tubing.ovals = [Oval { at: :front, tall: 30, wide: 22.2 }]
+  expect Layout.of(tapered) succeeds
 
   // The top tube starts 48 * 0.8 from the down tube's center line, so 22.5 from its side.
   var frame = samples.square()
@@ -159,11 +154,10 @@ test "a tip that's beyond the middle of its joint collides too" {
 test "ovals that overlap all the way to their tubes' middles collide" {
   // The stays are parallel and 40 apart. Each oval clears the other stay's round half.
   wide = each(Mm(39.999), 40)
-  frame = road_with_rear(rear => {
-    rear.spacing = 40
-    rear.chainstays.tubing.ovals = [Oval { at: :front, tall: 22, wide }]
-  })
-
+  var frame = samples.road()
+  edit rear = rear_of(edit frame)
+  rear.spacing = 40
+  rear.chainstays.tubing.ovals = [Oval { at: :front, tall: 22, wide }]
   if wide < 40 {
     expect Layout.of(frame) succeeds
   } else {

@@ -2,9 +2,8 @@
 import json
 import server/scenarios { CommandResult, run_command }
 import ./frame { Butt, Frame, Oval, Stock, Tubing }
-import ./mm { Mm }
 import ./parts { Tube }
-import ./samples { oval_chainstays_json, road_json, road_json_with }
+import ./samples { oval_chainstays_json, rear_of, road_json, road_json_with }
 
 fn with_tool(scene: fn()) {
   scenarios.run(main, autostart: false, files: [("road.json", road_json)], scene)
@@ -102,7 +101,7 @@ test "without a rear, just the main triangle is made, and the order may have no 
   })
 }
 
-test "every other refusal names the tube and its fault" with scenarios {
+test "a refusal for the order, the layout or a butt names the tube and its fault" with scenarios {
   (piece, replacement, message) = each(
     (
       `"head_tube", "seat_tube", "down_tube"`,
@@ -162,14 +161,6 @@ fn expect_refusal(design: Frame, exit_code: u8, message: Str) {
   })
 }
 
-fn with_chainstays(offset: Mm, tubing: Tubing) -> Frame {
-  var design = samples.road()
-  edit rear = design.rear else panic("the road frame has stays")
-  rear.chainstays.offset = offset
-  rear.chainstays.tubing = tubing
-  design
-}
-
 test "if both butts are too short the rear one is named, even if the cut goes past the other"
     with scenarios {
   var design = samples.main_triangle()
@@ -225,7 +216,10 @@ test "an oval that's wider than its host exits with 1" with scenarios {
 }
 
 test "an oval cut that would leave too little butt exits with 1" with scenarios {
-  tubing = Tubing {
+  var design = samples.road()
+  edit chainstays = rear_of(edit design).chainstays
+  chainstays.offset = 19
+  chainstays.tubing = Tubing {
     diameter: 12.5,
     wall: 0.8,
     stock: Stock { length: 420, butts: [Butt { at: :front, length: 46, wall: 1 }] },
@@ -233,7 +227,7 @@ test "an oval cut that would leave too little butt exits with 1" with scenarios 
   }
 
   expect_refusal(
-    with_chainstays(19, tubing),
+    design,
     1,
     "the cut would leave 39.213 of left_chainstay's front butt, and min_butt is 40.000",
   )
@@ -248,18 +242,26 @@ test "a tube that would touch the seat tube's oval half exits with 1" with scena
 }
 
 test "an oval at a square end exits with 2" with scenarios {
-  tubing = Tubing { diameter: 12.5, wall: 0.8, ovals: [Oval { at: :rear, tall: 30, wide: 17 }] }
-  expect_refusal(
-    with_chainstays(20, tubing),
-    2,
-    "left_chainstay has an oval at rear, but that end is square",
-  )
+  var design = samples.road()
+  rear_of(edit design).chainstays.tubing = Tubing {
+    diameter: 12.5,
+    wall: 0.8,
+    ovals: [Oval { at: :rear, tall: 30, wide: 17 }],
+  }
+
+  expect_refusal(design, 2, "left_chainstay has an oval at rear, but that end is square")
 }
 
 test "a wall that's as thick as its oval's tightest radius exits with 2" with scenarios {
-  tubing = Tubing { diameter: 12.5, wall: 2.4, ovals: [Oval { at: :front, tall: 30, wide: 12 }] }
+  var design = samples.road()
+  rear_of(edit design).chainstays.tubing = Tubing {
+    diameter: 12.5,
+    wall: 2.4,
+    ovals: [Oval { at: :front, tall: 30, wide: 12 }],
+  }
+
   expect_refusal(
-    with_chainstays(20, tubing),
+    design,
     2,
     "left_chainstay's front wall is 2.400, but must be thinner than its oval's tightest radius, 2.400",
   )

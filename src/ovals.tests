@@ -3,11 +3,11 @@
 import ./frame { Butt, Frame, Oval, Stock, Tubing }
 import ./plan
 import ./report
-import ./samples
+import ./samples { rear_of }
 
 fn with_oval_stays() -> Frame {
   var road = samples.owners_road()
-  edit rear = road.rear else panic("the road frame has stays")
+  edit rear = rear_of(edit road)
   rear.chainstays.dropout = 13
   rear.chainstays.tubing = Tubing {
     diameter: 12.5,
@@ -410,7 +410,7 @@ test "an oversize top tube, squeezed to the width of the seat tube" {
 
 test "stays with no butts are sawn at their round ends, even if the oval is a circle" {
   var road = with_oval_stays()
-  edit rear = road.rear else panic("the road frame has stays")
+  edit rear = rear_of(edit road)
   rear.chainstays.tubing.stock = Stock { length: 430 }
   rear.seatstays.tubing.stock = Stock { length: 560, butts: [] }
   expect report.text(plan.pieces(road)).contains("""

@@ -3,7 +3,7 @@
 import ./frame { Frame, Paper }
 import ./plan
 import ./report
-import ./samples
+import ./samples { rear_of }
 
 fn with_raised_down_tube(paper: Paper) -> Frame {
   var road = samples.owners_road()
@@ -209,11 +209,10 @@ test "the thickest card" {
 
 test "a whole frame on thin card" {
   var road = with_raised_down_tube(paper: 0.25)
-  if edit road.rear is some(rear) {
-    rear.chainstays.offset = 17
-    rear.seatstays.offset = 5
-    rear.seatstays.below_seat_tube_top = 55
-  }
+  edit rear = rear_of(edit road)
+  rear.chainstays.offset = 17
+  rear.seatstays.offset = 5
+  rear.seatstays.below_seat_tube_top = 55
 
   expect report.text(plan.pieces(road)) == """
     CUT LIST, in millimeters

@@ -2,7 +2,7 @@ import ./faults
 import ./frame { Butt, Oval, Paper, Stock, Tolerance }
 import ./model
 import ./report
-import ./samples
+import ./samples { rear_of, tubing_of }
 
 test "the square frame's lengths are the ones worked out by hand" {
   [shell, head, seat, down, top] = pieces(samples.square()) else panic("it has five tubes")
@@ -67,7 +67,7 @@ test "the two chainstays are mirror images" {
 
 test "where the seatstays overlap, the second is cut to fit the first" {
   var frame = samples.road()
-  if edit frame.rear is some(rear) { rear.seatstays.offset = 3 }
+  rear_of(edit frame).seatstays.offset = 3
   road = pieces(frame)
   expect road[7].finish?.touches == [Tube.seat_tube]
   expect road[8].finish?.touches == [Tube.seat_tube, :left_seatstay]
@@ -87,11 +87,10 @@ test "oval ends fit the model, whether they're tall, wide or nearly flat" {
   (tall, wide, wall) = each((Mm(24), Mm(14), Mm(2)), (9, 16, 0.8), (30, 2, 0.06))
   tubing = Tubing { diameter: 12.5, wall, ovals: [Oval { at: :front, tall, wide }] }
   frame.top_tube.tubing = tubing
-  if edit frame.rear is some(rear) {
-    rear.chainstays.tubing = tubing
-    rear.seatstays.tubing.ovals = [Oval { at: :top, tall: 24, wide: 12 }]
-    rear.seatstays.offset = 8
-  }
+  edit rear = rear_of(edit frame)
+  rear.chainstays.tubing = tubing
+  rear.seatstays.tubing.ovals = [Oval { at: :top, tall: 24, wide: 12 }]
+  rear.seatstays.offset = 8
 
   model.expect_frame_fits(frame, pieces(frame))
 }
@@ -103,12 +102,11 @@ test "round and oval tubes fit the model where they're cut to fit earlier ovals"
   frame.seat_tube.tubing.ovals = [Oval { at: :bottom, tall: 24, wide: 33 }]
   frame.down_tube.tubing.ovals = [Oval { at: :front, tall: 40, wide: 27 }]
   frame.top_tube.below_head_tube_top = 90
-  if edit frame.rear is some(rear) {
-    rear.chainstays.tubing.ovals = [Oval { at: :front, tall: 30, wide: 17 }]
-    rear.chainstays.offset = 7
-    rear.seatstays.tubing.ovals = [Oval { at: :top, tall: 24, wide: 12 }]
-    rear.seatstays.offset = 3
-  }
+  edit rear = rear_of(edit frame)
+  rear.chainstays.tubing.ovals = [Oval { at: :front, tall: 30, wide: 17 }]
+  rear.chainstays.offset = 7
+  rear.seatstays.tubing.ovals = [Oval { at: :top, tall: 24, wide: 12 }]
+  rear.seatstays.offset = 3
 
   // In the second order, the stays give way the other way round, and the down tube gives way to
   // all.
@@ -126,10 +124,9 @@ test "a tall oval doesn't come out through the far side of its host" {
   var frame = samples.road_without_stock()
   frame.top_tube.below_seat_tube_top = 75
   frame.order = frame.order.sorted_by(tube => tube == :top_tube)
-  if edit frame.rear is some(rear) {
-    rear.seatstays.tubing.ovals = [Oval { at: :top, tall: 60, wide: 12 }]
-    rear.seatstays.below_seat_tube_top = 55
-  }
+  edit rear = rear_of(edit frame)
+  rear.seatstays.tubing.ovals = [Oval { at: :top, tall: 60, wide: 12 }]
+  rear.seatstays.below_seat_tube_top = 55
 
   made = pieces(frame)
   expect made[8].start?.touches == [Tube.seat_tube]
@@ -178,14 +175,13 @@ fn Design.frame(self) -> Frame {
   frame.seat_tube.tubing = @tubing(20, 40, 0)
   frame.down_tube.tubing = @tubing(40, 20, 1)
   frame.top_tube.tubing = @tubing(12, frame.seat_tube.tubing.diameter, 2)
-  if edit frame.rear is some(rear) {
-    rear.chainstays.tubing = @tubing(14, 26, 3)
-    rear.chainstays.offset = notch(0, 19, @chainstay_offset)
-    rear.seatstays.tubing = @tubing(10, 19, 4)
-    room = (frame.seat_tube.tubing.diameter - rear.seatstays.tubing.diameter).div(2, :down)
-    rear.seatstays.offset = notch(0, room, @seatstay_offset)
-    rear.seatstays.below_seat_tube_top = notch(30, 130, @seatstay_height)
-  }
+  edit rear = rear_of(edit frame)
+  rear.chainstays.tubing = @tubing(14, 26, 3)
+  rear.chainstays.offset = notch(0, 19, @chainstay_offset)
+  rear.seatstays.tubing = @tubing(10, 19, 4)
+  room = (frame.seat_tube.tubing.diameter - rear.seatstays.tubing.diameter).div(2, :down)
+  rear.seatstays.offset = notch(0, room, @seatstay_offset)
+  rear.seatstays.below_seat_tube_top = notch(30, 130, @seatstay_height)
 
   // Any order will do, if the tubes that end on the seat tube come after it.
   frame.order[2..].sort_by(tube => {
@@ -208,29 +204,14 @@ test "crowded joints have the model's lengths, however loose or tight the tolera
   frame.tolerance = each(Tolerance(10_000), 5, 0.005)
   frame.top_tube.below_head_tube_top = 100
   frame.top_tube.tubing = Tubing { diameter: 12, wall: 2 }
-  if edit frame.rear is some(rear) {
-    rear.chainstays.offset = 7
-    rear.seatstays.offset = 3
-  }
+  edit rear = rear_of(edit frame)
+  rear.chainstays.offset = 7
+  rear.seatstays.offset = 3
 
   // The down tube goes last, so that it has to pass the sides of four narrower tubes.
   frame.order = frame.order.sorted_by(tube => tube == :down_tube)
   frame.down_tube.tubing.stock = none
   model.expect_frame_fits(frame, pieces(frame))
-}
-
-fn change_tubing(edit frame: Frame, tube: Tube, change: fn(Tubing) -> Tubing) {
-  tubing = change(frame.tubing(tube))
-  edit rear = frame.rear else panic("the frame has stays")
-  match tube {
-    :shell => frame.shell.tubing = tubing
-    :head_tube => frame.head_tube.tubing = tubing
-    :seat_tube => frame.seat_tube.tubing = tubing
-    :down_tube => frame.down_tube.tubing = tubing
-    :top_tube => frame.top_tube.tubing = tubing
-    :left_chainstay | :right_chainstay => rear.chainstays.tubing = tubing
-    :left_seatstay | :right_seatstay => rear.seatstays.tubing = tubing
-  }
 }
 
 // Stock for one tube. Its length and its butts are near what the tube needs, so that it's sometimes
@@ -258,7 +239,7 @@ fn Purchase.apply(self, edit frame: Frame) {
     else panic("the frame has stays")
   stock = @stock(needed, frame.tubing(@tube).wall)
   frame.min_butt = notch(0, 80, @min_butt)
-  change_tubing(edit frame, @tube, had => Tubing { ..had, stock })
+  tubing_of(edit frame, @tube).stock = stock
 }
 
 test "any tube is cut safely from any stock, unless the model can't do that either" (
@@ -343,11 +324,11 @@ const mitered_ends: [(Tube, Side); 7] = [
 fn squeeze_ends(edit frame: Frame, squeezes: [Squeeze?; 7]) {
   for at, (tube, side) in mitered_ends {
     some(squeeze) = squeezes[at] else continue
-    had = frame.tubing(tube)
-    oval = squeeze.oval(side, had.diameter)
+    edit tubing = tubing_of(edit frame, tube)
+    oval = squeeze.oval(side, tubing.diameter)
     (smaller, larger) = (min(oval.tall, oval.wide), max(oval.tall, oval.wide))
-    if had.wall_at(side).units * 2 * larger.units >= smaller.units * smaller.units { continue }
-    change_tubing(edit frame, tube, _ => Tubing { ..had, ovals: had.ovals + [oval] })
+    if tubing.wall_at(side).units * 2 * larger.units >= smaller.units * smaller.units { continue }
+    tubing.ovals.push(oval)
   }
 }
 
@@ -419,7 +400,7 @@ fn thickest_wall(diameter: Mm) -> Mm { (diameter - 0.001).div(2, :down) }
 fn any_angle(percent: Percent) -> F64 { F64((percent + 405).floor_mod(1001) + 1) * 180.0 / 1002.0 }
 
 fn Slip.apply(self, edit frame: Frame) {
-  edit rear = frame.rear else panic("the road frame has stays")
+  edit rear = rear_of(edit frame)
   match self {
     :stack(percent) => frame.stack = scaled(560, percent)
     :reach(percent) => frame.reach = scaled(385, percent)
@@ -443,13 +424,15 @@ fn Slip.apply(self, edit frame: Frame) {
     :seatstay_offset(percent) => rear.seatstays.offset = scaled(6, percent)
     :chainstay_dropout(percent) => rear.chainstays.dropout = scaled(50, percent)
     :seatstay_dropout(percent) => rear.seatstays.dropout = scaled(50, percent)
-    :diameter(tube, percent) => change_tubing(edit frame, tube, had => {
-      diameter = scaled(had.diameter, percent).clamp(1, 500)
-      Tubing { diameter, wall: min(had.wall, thickest_wall(diameter)) }
-    })
-    :wall(tube, percent) => change_tubing(edit frame, tube, had => {
-      Tubing { ..had, wall: min(scaled(had.wall, percent), thickest_wall(had.diameter)) }
-    })
+    :diameter(tube, percent) => {
+      edit tubing = tubing_of(edit frame, tube)
+      diameter = scaled(tubing.diameter, percent).clamp(1, 500)
+      tubing = Tubing { diameter, wall: min(tubing.wall, thickest_wall(diameter)) }
+    }
+    :wall(tube, percent) => {
+      edit tubing = tubing_of(edit frame, tube)
+      tubing.wall = min(scaled(tubing.wall, percent), thickest_wall(tubing.diameter))
+    }
   }
 }
 
@@ -498,7 +481,7 @@ table Limit             | good: Mm | bad: Mm | fault: Str {
 
 fn Limit.frame(self, value: Mm) -> Frame {
   var frame = samples.road_without_stock()
-  edit rear = frame.rear else panic("the road frame has stays")
+  edit rear = rear_of(edit frame)
   match self {
     :dropped_top_tube => frame.top_tube.below_seat_tube_top = value
     :short_dropouts => {

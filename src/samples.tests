@@ -1,5 +1,6 @@
-// Frames that several modules' tests start from.
-import ./frame { Frame }
+// Frames that several modules' tests start from, and the ways to change one.
+import ./frame { Frame, Rear, Tubing }
+import ./parts { Tube }
 
 pub const road_json: Str = embed "../examples/road.json"
 pub const oval_chainstays_json: Str = embed "../examples/oval_chainstays.json"
@@ -13,6 +14,21 @@ pub fn road_json_with(piece: Str, replacement: Str) -> Text {
   require road_json.count(piece) == 1
 
   road_json.replace(piece, replacement)
+}
+
+pub fn rear_of(edit design: Frame) -> edit Rear { design.rear else panic("the frame has stays") }
+
+// The left and right stays share their tubing.
+pub fn tubing_of(edit design: Frame, tube: Tube) -> edit Tubing {
+  match tube {
+    :shell => design.shell.tubing
+    :head_tube => design.head_tube.tubing
+    :seat_tube => design.seat_tube.tubing
+    :down_tube => design.down_tube.tubing
+    :top_tube => design.top_tube.tubing
+    :left_chainstay | :right_chainstay => rear_of(edit design).chainstays.tubing
+    :left_seatstay | :right_seatstay => rear_of(edit design).seatstays.tubing
+  }
 }
 
 pub fn without_stays(take design: Frame) -> Frame {

@@ -1,6 +1,6 @@
 import ./frame { Frame, Oval, Paper, Tubing }
 import ./parts { Side }
-import ./samples
+import ./samples { rear_of }
 
 // These are the points that report.tests prints.
 test "a template is drawn at full size, with the tube's end at the top" {
@@ -93,7 +93,7 @@ fn large_frame() -> Frame {
   design.top_tube.below_head_tube_top = 60
   design.top_tube.below_seat_tube_top = 70
   design.top_tube.tubing.stock = none
-  edit rear = design.rear else panic("the road frame has stays")
+  edit rear = rear_of(edit design)
   rear.axle_distance = 830
   rear.spacing = 300
   rear.chainstays.offset = 45
@@ -153,7 +153,7 @@ test "the page warns of just the templates over 182 wide, in order, before the f
   design.seat_tube.tubing = tubing(70, [(:bottom, ends[0])])
   design.down_tube.tubing = tubing(Mm(down_tube_diameter), [(:rear, ends[1]), (:front, ends[2])])
   design.top_tube.tubing = tubing(40, [(:rear, ends[3]), (:front, ends[4])])
-  edit rear = design.rear else panic("the frame has stays")
+  edit rear = rear_of(edit design)
   rear.chainstays.tubing = tubing(30, [(:front, ends[5])])
   rear.seatstays.tubing = tubing(30, [(:top, ends[6])])
   if is_down_tube_last { design.order.sort_by(tube => tube == :down_tube) }
