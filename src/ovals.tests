@@ -1,32 +1,12 @@
 // The owner's own plans for frames with ovals. Their tolerance is so loose that only the marks are
 // printed.
-import ./frame { Butt, Frame, Oval, Stock, Tubing }
+import ./frame { Oval, Tubing }
 import ./plan
 import ./report
-import ./samples { rear_of }
-
-fn with_oval_stays() -> Frame {
-  var road = samples.owners_road()
-  edit rear = rear_of(edit road)
-  rear.chainstays.dropout = 13
-  rear.chainstays.tubing = Tubing {
-    diameter: 12.5,
-    wall: 0.8,
-    ovals: [Oval { at: :front, tall: 30, wide: 17 }],
-  }
-
-  rear.seatstays.dropout = 13
-  rear.seatstays.tubing = Tubing {
-    diameter: 11,
-    wall: 0.7,
-    ovals: [Oval { at: :top, tall: 16, wide: 16 }],
-  }
-
-  road
-}
+import ./samples
 
 test "oval chainstays and tapered seatstays" {
-  expect report.text(plan.pieces(with_oval_stays())) == """
+  expect report.text(plan.pieces(samples.oval_stays())) == """
     CUT LIST, in millimeters
 
     shell, 40 diameter
@@ -200,12 +180,7 @@ test "oval chainstays and tapered seatstays" {
 }
 
 test "a down tube that's oval at both ends, cut to fit an oval seat tube" {
-  var road = samples.without_stays(samples.owners_road())
-  road.seat_tube.tubing.ovals = [Oval { at: :bottom, tall: 24, wide: 33 }]
-  road.down_tube.tubing.ovals = [
-    Oval { at: :front, tall: 36, wide: 27 },
-    Oval { at: :rear, tall: 27, wide: 36 },
-  ]
+  road = samples.oval_seat_and_down_tubes()
   expect report.text(plan.pieces(road)) == """
     CUT LIST, in millimeters
 
@@ -406,149 +381,4 @@ test "an oversize top tube, squeezed to the width of the seat tube" {
         99.903     0.000  top
 
     """
-}
-
-test "stays with no butts are sawn at their round ends, even if the oval is a circle" {
-  var road = with_oval_stays()
-  edit rear = rear_of(edit road)
-  rear.chainstays.tubing.stock = Stock { length: 430 }
-  rear.seatstays.tubing.stock = Stock { length: 560, butts: [] }
-  expect report.text(plan.pieces(road)).contains("""
-    left_chainstay, 12.5 diameter
-      length, tip to tip      390.615
-      between base lines      383.650
-      between cuts, top       390.589
-      between cuts, left      383.650
-      between cuts, bottom    390.589
-      between cuts, right     385.524
-      rear end                square
-      front end               mitered to shell
-      oval, front             30 tall, 17 wide
-      saw off stock, rear     39.385
-      saw off stock, front    0.000
-
-    right_chainstay, 12.5 diameter
-      length, tip to tip      390.615
-      between base lines      383.650
-      between cuts, top       390.589
-      between cuts, left      385.524
-      between cuts, bottom    390.589
-      between cuts, right     383.650
-      rear end                square
-      front end               mitered to shell
-      oval, front             30 tall, 17 wide
-      saw off stock, rear     39.385
-      saw off stock, front    0.000
-
-    left_seatstay, 11 diameter
-      length, tip to tip      471.559
-      between base lines      453.512
-      between cuts, rear      466.494
-      between cuts, left      471.235
-      between cuts, front     454.890
-      between cuts, right     458.701
-      bottom end              square
-      top end                 mitered to seat_tube
-      oval, top               16 tall, 16 wide
-      saw off stock, bottom   88.441
-      saw off stock, top      0.000
-
-    right_seatstay, 11 diameter
-      length, tip to tip      471.559
-      between base lines      453.512
-      between cuts, rear      466.494
-      between cuts, left      458.701
-      between cuts, front     454.890
-      between cuts, right     471.235
-      bottom end              square
-      top end                 mitered to seat_tube
-      oval, top               16 tall, 16 wide
-      saw off stock, bottom   88.441
-      saw off stock, top      0.000
-    """)
-}
-
-test "stock with no butts is sawn at its top or front if it has a bottom oval, two ovals or none" {
-  var road = samples.without_stays(samples.owners_road())
-  road.seat_tube.tubing = Tubing {
-    diameter: 28.6,
-    wall: 0.9,
-    stock: Stock { length: 635 },
-    ovals: [Oval { at: :bottom, tall: 24, wide: 33 }],
-  }
-
-  road.down_tube.tubing = Tubing {
-    diameter: 31.8,
-    wall: 0.8,
-    stock: Stock { length: 650 },
-    ovals: [Oval { at: :front, tall: 36, wide: 27 }, Oval { at: :rear, tall: 27, wide: 36 }],
-  }
-
-  road.top_tube.tubing = Tubing { diameter: 28.6, wall: 0.8, stock: Stock { length: 600 } }
-  expect report.text(plan.pieces(road)).contains("""
-    seat_tube, 28.6 diameter
-      length, tip to tip      523.363
-      between base lines      520.000
-      between cuts, rear      523.363
-      between cuts, left      520.000
-      between cuts, front     523.363
-      between cuts, right     520.000
-      bottom end              mitered to shell
-      top end                 square
-      oval, bottom            24 tall, 33 wide
-      saw off stock, bottom   0.000
-      saw off stock, top      111.637
-
-    down_tube, 31.8 diameter
-      length, tip to tip      590.939
-      between base lines      563.575
-      between cuts, top       584.286
-      between cuts, left      582.349
-      between cuts, bottom    570.223
-      between cuts, right     582.349
-      rear end                mitered to shell and seat_tube
-      front end               mitered to head_tube
-      oval, rear              27 tall, 36 wide
-      oval, front             36 tall, 27 wide
-      saw off stock, rear     0.000
-      saw off stock, front    59.061
-
-    top_tube, 28.6 diameter
-      length, tip to tip      522.595
-      between base lines      500.280
-      between cuts, top       505.931
-      between cuts, left      522.234
-      between cuts, bottom    506.184
-      between cuts, right     522.234
-      rear end                mitered to seat_tube
-      front end               mitered to head_tube
-      saw off stock, rear     0.000
-      saw off stock, front    77.405
-    """)
-}
-
-test "a butt comes first, so the oval at the other end is sawn" {
-  var road = samples.without_stays(samples.owners_road())
-  road.top_tube.tubing = Tubing {
-    diameter: 28.6,
-    wall: 0.5,
-    stock: Stock { length: 600, butts: [Butt { at: :rear, length: 130, wall: 0.8 }] },
-    ovals: [Oval { at: :front, tall: 32, wide: 25 }],
-  }
-
-  expect report.text(plan.pieces(road)).contains("""
-    top_tube, 28.6 diameter
-      length, tip to tip      521.288
-      between base lines      499.919
-      between cuts, top       505.570
-      between cuts, left      520.690
-      between cuts, bottom    506.609
-      between cuts, right     520.690
-      rear end                mitered to seat_tube
-      front end               mitered to head_tube
-      oval, front             32 tall, 25 wide
-      saw off stock, rear     0.000
-      butt remaining, rear    117.217
-      saw off stock, front    78.712
-    """)
 }

@@ -1,5 +1,5 @@
 // Frames that several modules' tests start from, and the ways to change one.
-import ./frame { Frame, Rear, Tubing }
+import ./frame { Frame, Oval, Rear, Tubing }
 import ./parts { Tube }
 
 pub const road_json: Str = embed "../examples/road.json"
@@ -56,6 +56,37 @@ pub fn owners_road() -> Frame {
   var sample = road()
   sample.tolerance = 50
   sample.top_tube.below_seat_tube_top = 30
+  sample
+}
+
+// The chainstays are oval at the shell, and the seatstays taper.
+pub fn oval_stays() -> Frame {
+  var sample = owners_road()
+  edit rear = rear_of(edit sample)
+  rear.chainstays.dropout = 13
+  rear.chainstays.tubing = Tubing {
+    diameter: 12.5,
+    wall: 0.8,
+    ovals: [Oval { at: :front, tall: 30, wide: 17 }],
+  }
+
+  rear.seatstays.dropout = 13
+  rear.seatstays.tubing = Tubing {
+    diameter: 11,
+    wall: 0.7,
+    ovals: [Oval { at: :top, tall: 16, wide: 16 }],
+  }
+
+  sample
+}
+
+pub fn oval_seat_and_down_tubes() -> Frame {
+  var sample = without_stays(owners_road())
+  sample.seat_tube.tubing.ovals = [Oval { at: :bottom, tall: 24, wide: 33 }]
+  sample.down_tube.tubing.ovals = [
+    Oval { at: :front, tall: 36, wide: 27 },
+    Oval { at: :rear, tall: 27, wide: 36 },
+  ]
   sample
 }
 
