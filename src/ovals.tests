@@ -1,65 +1,39 @@
-// The owner's own plans for frames with ovals. Their tolerance is so loose that only the marks are
-// printed.
-import ./frame { Oval, Tubing }
+// The owner's own plans for frames with ovals. Each test shows just the tubes and templates that
+// its ovals change.
+import ./frame { Frame, Oval, Tubing }
 import ./plan
 import ./report
 import ./samples
 
+const round_report: Str = embed "golden/owners_road.txt"
+
+test "the plan with no ovals is the one that the others are compared with" {
+  expect report.text(plan.pieces(samples.owners_road())) == round_report
+}
+
+// The title, each tube's entry in the cut list, and each template.
+fn blocks(printed: Str) -> List<Text> {
+  body = printed.strip_suffix("\n") else panic("a report ends with a whole line")
+  body.split_text("\n\n").map(block => "{block}")
+}
+
+// Returns the blocks of a frame's report that differ from the ones in the same places of the round
+// frame's.
+fn changes_from_round(design: Frame) -> Text {
+  var round = blocks(round_report), changed = List<Text>()
+  if design.rear is none { round.retain(block => not block.contains("stay")) }
+
+  printed = blocks(report.text(plan.pieces(design)))
+  expect printed.size == round.size
+  for at, block in printed {
+    if block != round[at] { changed.push(block) }
+  }
+
+  changed.join("\n\n")
+}
+
 test "oval chainstays and tapered seatstays" {
-  expect report.text(plan.pieces(samples.oval_stays())) == """
-    CUT LIST, in millimeters
-
-    shell, 40 diameter
-      length, tip to tip      68.000
-      right end               square
-      left end                square
-
-    head_tube, 36 diameter
-      length, tip to tip      150.000
-      bottom end              square
-      top end                 square
-
-    seat_tube, 28.6 diameter
-      length, tip to tip      525.153
-      between base lines      520.000
-      between cuts, rear      525.153
-      between cuts, left      520.000
-      between cuts, front     525.153
-      between cuts, right     520.000
-      bottom end              mitered to shell
-      top end                 square
-      saw off stock, bottom   0.000
-      butt remaining, bottom  114.847
-      saw off stock, top      109.847
-
-    down_tube, 31.8 diameter
-      length, tip to tip      594.237
-      between base lines      560.687
-      between cuts, top       578.927
-      between cuts, left      585.780
-      between cuts, bottom    573.794
-      between cuts, right     585.780
-      rear end                mitered to shell and seat_tube
-      front end               mitered to head_tube
-      saw off stock, rear     51.549
-      butt remaining, rear    75.344
-      saw off stock, front    4.214
-      butt remaining, front   75.343
-
-    top_tube, 28.6 diameter
-      length, tip to tip      522.595
-      between base lines      500.280
-      between cuts, top       505.931
-      between cuts, left      522.234
-      between cuts, bottom    506.184
-      between cuts, right     522.234
-      rear end                mitered to seat_tube
-      front end               mitered to head_tube
-      saw off stock, rear     57.077
-      butt remaining, rear    60.140
-      saw off stock, front    20.328
-      butt remaining, front   60.140
-
+  expect changes_from_round(samples.oval_stays()) == """
     left_chainstay, 12.5 diameter
       length, tip to tip      390.615
       between base lines      383.650
@@ -104,46 +78,6 @@ test "oval chainstays and tapered seatstays" {
       top end                 mitered to seat_tube
       oval, top               16 tall, 16 wide
 
-    TEMPLATE for seat_tube, bottom end
-        around    height  mark
-         0.000     5.153  rear
-        22.462     0.000  left
-        44.925     5.153  front
-        67.387     0.000  right
-        89.850     5.153  rear
-
-    TEMPLATE for down_tube, rear end
-        around    height  mark
-         0.000     0.000  top
-        24.976     6.221  left
-        49.951    13.107  bottom
-        74.927     6.221  right
-        99.903     0.000  top
-
-    TEMPLATE for down_tube, front end
-        around    height  mark
-         0.000    18.240  top
-        24.976    18.872  right
-        49.951     0.000  bottom
-        74.927    18.872  left
-        99.903    18.240  top
-
-    TEMPLATE for top_tube, rear end
-        around    height  mark
-         0.000     5.651  top
-        22.462    12.687  left
-        44.925     0.000  bottom
-        67.387    12.687  right
-        89.850     5.651  top
-
-    TEMPLATE for top_tube, front end
-        around    height  mark
-         0.000     0.000  top
-        22.462     9.267  right
-        44.925     5.904  bottom
-        67.387     9.267  left
-        89.850     0.000  top
-
     TEMPLATE for left_chainstay, front end
         around    height  mark
          0.000     6.939  top
@@ -159,41 +93,11 @@ test "oval chainstays and tapered seatstays" {
         37.623     6.939  bottom
         56.435     1.874  left
         75.246     6.939  top
-
-    TEMPLATE for left_seatstay, top end
-        around    height  mark
-         0.000    12.982  rear
-        12.566     5.189  right
-        25.133     1.378  front
-        37.699    17.723  left
-        50.265    12.982  rear
-
-    TEMPLATE for right_seatstay, top end
-        around    height  mark
-         0.000    12.982  rear
-        12.566    17.723  right
-        25.133     1.378  front
-        37.699     5.189  left
-        50.265    12.982  rear
-
     """
 }
 
 test "a down tube that's oval at both ends, cut to fit an oval seat tube" {
-  road = samples.oval_seat_and_down_tubes()
-  expect report.text(plan.pieces(road)) == """
-    CUT LIST, in millimeters
-
-    shell, 40 diameter
-      length, tip to tip      68.000
-      right end               square
-      left end                square
-
-    head_tube, 36 diameter
-      length, tip to tip      150.000
-      bottom end              square
-      top end                 square
-
+  expect changes_from_round(samples.oval_seat_and_down_tubes()) == """
     seat_tube, 28.6 diameter
       length, tip to tip      523.363
       between base lines      520.000
@@ -224,20 +128,6 @@ test "a down tube that's oval at both ends, cut to fit an oval seat tube" {
       saw off stock, front    2.497
       butt remaining, front   76.787
 
-    top_tube, 28.6 diameter
-      length, tip to tip      522.595
-      between base lines      500.280
-      between cuts, top       505.931
-      between cuts, left      522.234
-      between cuts, bottom    506.184
-      between cuts, right     522.234
-      rear end                mitered to seat_tube
-      front end               mitered to head_tube
-      saw off stock, rear     57.077
-      butt remaining, rear    60.140
-      saw off stock, front    20.328
-      butt remaining, front   60.140
-
     TEMPLATE for seat_tube, bottom end
         around    height  mark
          0.000     3.363  rear
@@ -261,23 +151,6 @@ test "a down tube that's oval at both ends, cut to fit an oval seat tube" {
         49.733     0.000  bottom
         74.599    16.676  left
         99.466    20.711  top
-
-    TEMPLATE for top_tube, rear end
-        around    height  mark
-         0.000     5.651  top
-        22.462    12.687  left
-        44.925     0.000  bottom
-        67.387    12.687  right
-        89.850     5.651  top
-
-    TEMPLATE for top_tube, front end
-        around    height  mark
-         0.000     0.000  top
-        22.462     9.267  right
-        44.925     5.904  bottom
-        67.387     9.267  left
-        89.850     0.000  top
-
     """
 }
 
@@ -289,46 +162,7 @@ test "an oversize top tube, squeezed to the width of the seat tube" {
     ovals: [Oval { at: :rear, tall: 35, wide: 28.6 }],
   }
 
-  expect report.text(plan.pieces(road)) == """
-    CUT LIST, in millimeters
-
-    shell, 40 diameter
-      length, tip to tip      68.000
-      right end               square
-      left end                square
-
-    head_tube, 36 diameter
-      length, tip to tip      150.000
-      bottom end              square
-      top end                 square
-
-    seat_tube, 28.6 diameter
-      length, tip to tip      525.153
-      between base lines      520.000
-      between cuts, rear      525.153
-      between cuts, left      520.000
-      between cuts, front     525.153
-      between cuts, right     520.000
-      bottom end              mitered to shell
-      top end                 square
-      saw off stock, bottom   0.000
-      butt remaining, bottom  114.847
-      saw off stock, top      109.847
-
-    down_tube, 31.8 diameter
-      length, tip to tip      594.237
-      between base lines      560.687
-      between cuts, top       578.927
-      between cuts, left      585.780
-      between cuts, bottom    573.794
-      between cuts, right     585.780
-      rear end                mitered to shell and seat_tube
-      front end               mitered to head_tube
-      saw off stock, rear     51.549
-      butt remaining, rear    75.344
-      saw off stock, front    4.214
-      butt remaining, front   75.343
-
+  expect changes_from_round(road) == """
     top_tube, 31.8 diameter
       length, tip to tip      525.681
       between base lines      499.290
@@ -339,30 +173,6 @@ test "an oversize top tube, squeezed to the width of the seat tube" {
       rear end                mitered to seat_tube
       front end               mitered to head_tube
       oval, rear              35 tall, 28.6 wide
-
-    TEMPLATE for seat_tube, bottom end
-        around    height  mark
-         0.000     5.153  rear
-        22.462     0.000  left
-        44.925     5.153  front
-        67.387     0.000  right
-        89.850     5.153  rear
-
-    TEMPLATE for down_tube, rear end
-        around    height  mark
-         0.000     0.000  top
-        24.976     6.221  left
-        49.951    13.107  bottom
-        74.927     6.221  right
-        99.903     0.000  top
-
-    TEMPLATE for down_tube, front end
-        around    height  mark
-         0.000    18.240  top
-        24.976    18.872  right
-        49.951     0.000  bottom
-        74.927    18.872  left
-        99.903    18.240  top
 
     TEMPLATE for top_tube, rear end
         around    height  mark
@@ -379,6 +189,5 @@ test "an oversize top tube, squeezed to the width of the seat tube" {
         49.951     6.626  bottom
         74.927    12.084  left
         99.903     0.000  top
-
     """
 }

@@ -215,58 +215,7 @@ test "a whole frame on thin card" {
   rear.seatstays.below_seat_tube_top = 55
 
   expect report.text(plan.pieces(road)) == """
-    CUT LIST, in millimeters
-
-    shell, 40 diameter
-      length, tip to tip      68.000
-      right end               square
-      left end                square
-
-    head_tube, 36 diameter
-      length, tip to tip      150.000
-      bottom end              square
-      top end                 square
-
-    seat_tube, 28.6 diameter
-      length, tip to tip      525.153
-      between base lines      520.000
-      between cuts, rear      525.153
-      between cuts, left      520.000
-      between cuts, front     525.153
-      between cuts, right     520.000
-      bottom end              mitered to shell
-      top end                 square
-      saw off stock, bottom   0.000
-      butt remaining, bottom  114.847
-      saw off stock, top      109.847
-
-    down_tube, 31.8 diameter
-      length, tip to tip      594.745
-      between base lines      561.104
-      between cuts, top       579.402
-      between cuts, left      586.279
-      between cuts, bottom    574.255
-      between cuts, right     586.279
-      rear end                mitered to shell and seat_tube
-      front end               mitered to head_tube
-      saw off stock, rear     51.297
-      butt remaining, rear    75.552
-      saw off stock, front    3.958
-      butt remaining, front   75.552
-
-    top_tube, 28.6 diameter
-      length, tip to tip      522.595
-      between base lines      500.280
-      between cuts, top       505.931
-      between cuts, left      522.234
-      between cuts, bottom    506.184
-      between cuts, right     522.234
-      rear end                mitered to seat_tube
-      front end               mitered to head_tube
-      saw off stock, rear     57.077
-      butt remaining, rear    60.140
-      saw off stock, front    20.328
-      butt remaining, front   60.140
+    {main_triangle_cut_list}
 
     left_chainstay, 22.2 diameter
       length, tip to tip      370.978
