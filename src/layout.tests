@@ -64,16 +64,8 @@ test "a seatstay's offset counts toward its width" {
   expect Layout.of(frame) fails :too_wide(:left_seatstay, :seat_tube)
 }
 
-fn road_with_dropouts(dropout: Mm) -> Frame {
-  var frame = samples.road()
-  edit rear = rear_of(edit frame)
-  rear.seatstays.dropout = dropout
-  rear.chainstays.dropout = dropout
-  frame
-}
-
 test "a dropout has to keep its two stays apart, and leave them some length" {
-  expect Layout.of(road_with_dropouts(10)) fails :collision(:left_chainstay, :left_seatstay)
+  expect Layout.of(samples.road_with_dropouts(10)) fails :collision(:left_chainstay, :left_seatstay)
 
   var frame = samples.road()
   rear_of(edit frame).chainstays.dropout = 418
@@ -84,7 +76,7 @@ test "a dropout need only be long enough for the stays' square ends to clear" {
   // The stays are 65.6 degrees apart, with a sine of 0.9107 and a cosine of 0.4130. The chainstay's
   // rim is the last to touch, and leaves the seatstay's side at (8 + 11.1 * 0.4130) / 0.9107.
   dropout = each(Mm(13.81), 13.83, 17)
-  frame = road_with_dropouts(dropout)
+  frame = samples.road_with_dropouts(dropout)
   if dropout > 13.82 {
     expect Layout.of(frame) succeeds
   } else {
@@ -124,7 +116,7 @@ test "a splayed seatstay turns some of its oval's height across the seat tube" {
 
 test "each half of a tube collides by its own shape" {
   // Chainstays that were 22.2 all along would collide with the seatstays at this dropout.
-  var tapered = road_with_dropouts(13)
+  var tapered = samples.road_with_dropouts(13)
   edit tubing = rear_of(edit tapered).chainstays.tubing
   tubing.diameter = 12.5
   tubing.ovals = [Oval { at: :front, tall: 30, wide: 22.2 }]

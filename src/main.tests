@@ -2,6 +2,7 @@
 import json
 import server/scenarios { CommandResult, run_command }
 import ./frame { Butt, Frame, Oval, Stock, Tubing }
+import ./mm { Mm }
 import ./parts { Tube }
 import ./samples { oval_chainstays_json, rear_of, road_json, road_json_with }
 
@@ -286,5 +287,81 @@ test "a template that's too wide for A4 is drawn whole, and only the page warns 
     printed = run_command("", input: json.encode(design))
     expect printed.exit_code == 0 and printed.stderr == ""
     expect printed.stdout.contains("   190.749 ") and not printed.stdout.contains("A4")
+  })
+}
+
+const down_tube_first_report: Str = embed "golden/down_tube_first.txt"
+const wide_oval_page: Str = embed "golden/wide_oval.html"
+
+test "a whole report, with the down tube first and stock for the square-ended tubes"
+    with scenarios {
+  var design = samples.without_stays(samples.owners_road())
+  design.order = [:head_tube, :shell, :down_tube, :seat_tube, :top_tube]
+  design.shell.tubing = Tubing { diameter: 38.1, wall: 3, stock: Stock { length: 75 } }
+  design.head_tube.tubing.stock = Stock { length: 150 }
+  design.down_tube.above_head_tube_bottom = 41
+  with_tool(() => {
+    scenarios.write_file("frame.json", json.encode(design))
+    expect run_command("frame.json")
+      == CommandResult { exit_code: 0, stdout: down_tube_first_report }
+  })
+}
+
+test "a whole page, with an oval, paper and a template that's too wide" with scenarios {
+  var design = samples.without_stays(samples.owners_road())
+  design.paper = 0.3
+  design.shell.width = 100
+  design.shell.tubing.diameter = 57
+  design.down_tube.above_head_tube_bottom = 41
+  design.down_tube.tubing = Tubing {
+    diameter: 31.8,
+    wall: 0.8,
+    ovals: [Oval { at: :rear, tall: 50, wide: 70 }],
+  }
+
+  with_tool(() => {
+    expect run_command("--html", input: json.encode(design))
+      == CommandResult { exit_code: 0, stdout: wide_oval_page }
+  })
+}
+
+test "stock that's a thousandth too short exits with 1" with scenarios {
+  var design = samples.main_triangle()
+  butts: List<Butt> = [Butt { at: :bottom, length: 120, wall: 0.9 }]
+  design.seat_tube.tubing.stock = Stock { length: 525.152, butts }
+  expect_refusal(design, 1, "seat_tube needs stock that's at least 525.153 long")
+}
+
+test "a butt that's as long as its stock exits with 1" with scenarios {
+  var design = samples.main_triangle()
+  butts: List<Butt> = [Butt { at: :rear, length: 600, wall: 0.8 }]
+  design.top_tube.tubing.stock = Stock { length: 600, butts }
+  expect_refusal(design, 1, "top_tube's rear butt would run into the cut at its thin end")
+}
+
+test "stays that meet at their dropouts exit with 1" with scenarios {
+  expect_refusal(
+    samples.road_with_dropouts(10),
+    1,
+    "left_chainstay runs into left_seatstay away from any joint of theirs",
+  )
+}
+
+test "a top tube that's too high or too low on the head tube exits with 1" with scenarios {
+  (below_top, message) = each(
+    (Mm(5), "top_tube runs off the end of head_tube"),
+    (110.001, "top_tube meets head_tube below down_tube"),
+  )
+
+  var design = samples.main_triangle()
+  design.top_tube.below_head_tube_top = below_top
+  expect_refusal(design, 1, message)
+}
+
+test "a misspelled field exits with 2, even if the right one could be left out" with scenarios {
+  input = json.encode(Frame { ..samples.main_triangle(), paper: 0.1 }).replace(`"paper"`, `"papr"`)
+  with_tool(() => {
+    expect run_command("", input: input)
+      == refusal(2, "line 1: papr isn't allowed here. Did you mean paper?")
   })
 }

@@ -1,5 +1,6 @@
 // Frames that several modules' tests start from, and the ways to change one.
 import ./frame { Frame, Oval, Rear, Tubing }
+import ./mm { Mm }
 import ./parts { Tube }
 
 pub const road_json: Str = embed "../examples/road.json"
@@ -49,6 +50,14 @@ pub fn main_triangle() -> Frame { without_stays(road()) }
 
 // With no stock, a tube can be any length. The looser tolerance keeps the model quick.
 pub fn road_without_stock() -> Frame { Frame { ..without_stock(road()), tolerance: 0.4 } }
+
+pub fn road_with_dropouts(dropout: Mm) -> Frame {
+  var sample = road()
+  edit rear = rear_of(edit sample)
+  rear.seatstays.dropout = dropout
+  rear.chainstays.dropout = dropout
+  sample
+}
 
 // The road frame as the owner's own plans have it. Its top tube meets the seat tube 5 higher, and
 // its tolerance is so loose that a template has only its marks.
