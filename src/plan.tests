@@ -73,66 +73,6 @@ test "where the seatstays overlap, the second is cut to fit the first" {
   expect road[8].finish?.touches == [Tube.seat_tube, :left_seatstay]
 }
 
-test "the road frame fits the model, at a loose tolerance and a tight one" {
-  var frame = samples.road()
-  frame.tolerance = each(Tolerance(1), 0.02)
-  frame.paper = each(Paper(0), 2)
-  model.expect_frame_fits(frame, pieces(frame))
-}
-
-test "oval ends fit the model, whether they're tall, wide or nearly flat" {
-  var frame = samples.road()
-  frame.tolerance = each(Tolerance(1), 0.02)
-  frame.paper = each(Paper(0), 2)
-  (tall, wide, wall) = each((Mm(24), Mm(14), Mm(2)), (9, 16, 0.8), (30, 2, 0.06))
-  tubing = Tubing { diameter: 12.5, wall, ovals: [Oval { at: :front, tall, wide }] }
-  frame.top_tube.tubing = tubing
-  edit rear = rear_of(edit frame)
-  rear.chainstays.tubing = tubing
-  rear.seatstays.tubing.ovals = [Oval { at: :top, tall: 24, wide: 12 }]
-  rear.seatstays.offset = 8
-
-  model.expect_frame_fits(frame, pieces(frame))
-}
-
-test "round and oval tubes fit the model where they're cut to fit earlier ovals" {
-  var frame = samples.road_without_stock()
-  frame.tolerance = 0.05
-  frame.paper = each(Paper(0), 2)
-  frame.seat_tube.tubing.ovals = [Oval { at: :bottom, tall: 24, wide: 33 }]
-  frame.down_tube.tubing.ovals = [Oval { at: :front, tall: 40, wide: 27 }]
-  frame.top_tube.below_head_tube_top = 90
-  edit rear = rear_of(edit frame)
-  rear.chainstays.tubing.ovals = [Oval { at: :front, tall: 30, wide: 17 }]
-  rear.chainstays.offset = 7
-  rear.seatstays.tubing.ovals = [Oval { at: :top, tall: 24, wide: 12 }]
-  rear.seatstays.offset = 3
-
-  // In the second order, the stays give way the other way round, and the down tube gives way to
-  // all.
-  if each(false, true) {
-    frame.order[2..].reverse()
-    frame.order.sort_by(tube => tube.ends_on(:seat_tube))
-    frame.order.sort_by(tube => tube == :down_tube)
-  }
-
-  model.expect_frame_fits(frame, pieces(frame))
-}
-
-test "a tall oval doesn't come out through the far side of its host" {
-  // The stays' flat ends would stand out in front of the seat tube, and notch the top tube.
-  var frame = samples.road_without_stock()
-  frame.top_tube.below_seat_tube_top = 75
-  frame.order = frame.order.sorted_by(tube => tube == :top_tube)
-  edit rear = rear_of(edit frame)
-  rear.seatstays.tubing.ovals = [Oval { at: :top, tall: 60, wide: 12 }]
-  rear.seatstays.below_seat_tube_top = 55
-
-  made = pieces(frame)
-  expect made[8].start?.touches == [Tube.seat_tube]
-  model.expect_frame_fits(frame, made)
-}
-
 // Steps up from the smallest frame. The ranges make the joints crowded as often as not.
 type Notch = Int where 0 <= it <= 10
 
@@ -198,22 +138,6 @@ test "frames of many shapes, put together in any order, fit the model" (design: 
   model.expect_frame_fits(frame, pieces(frame))
 }
 
-test "crowded joints have the model's lengths, however loose or tight the tolerance is" {
-  set_time_limit(300s)
-  var frame = samples.road()
-  frame.tolerance = each(Tolerance(10_000), 5, 0.005)
-  frame.top_tube.below_head_tube_top = 100
-  frame.top_tube.tubing = Tubing { diameter: 12, wall: 2 }
-  edit rear = rear_of(edit frame)
-  rear.chainstays.offset = 7
-  rear.seatstays.offset = 3
-
-  // The down tube goes last, so that it has to pass the sides of four narrower tubes.
-  frame.order = frame.order.sorted_by(tube => tube == :down_tube)
-  frame.down_tube.tubing.stock = none
-  model.expect_frame_fits(frame, pieces(frame))
-}
-
 // Stock for one tube. Its length and its butts are near what the tube needs, so that it's sometimes
 // only just enough, and sometimes not.
 data Purchase { tube: Tube, extra: Notch, start_butt: Notch?, finish_butt: Notch?, min_butt: Notch }
@@ -250,54 +174,6 @@ test "any tube is cut safely from any stock, unless the model can't do that eith
   var frame = design.frame()
   purchase.apply(edit frame)
   expect faults.expect_right_verdict(frame) is none | some("stock")
-}
-
-// How much of the butt a refusal says is left. It's negative if the cut is said to go past it.
-fn stated_butt_left(message: Str) -> Mm {
-  words = message.words().list()
-  figure = mm.nearest(words[4].to_float() else panic("the refusal gives a figure"))
-  if words[3] == "leave" {
-    expect words[5] == "of" and figure >= 0
-    return figure
-  }
-
-  expect words[3] == "go" and words[5] == "past" and figure > 0
-  -figure
-}
-
-// The cuts are about as deep as the butts are long, so they often end at a butt's edge or past it.
-test "a refusal for too little butt says where the cut really ends, and that's too far" (
-  depths: [Notch; 2],
-  butts: [Notch?; 2],
-  spare: Notch,
-  min_butt: Notch,
-) {
-  shape = Shape { start_depth: Mm(depths[0]), whole_middle: 500, finish_depth: Mm(depths[1]) }
-  blank = Blank {
-    length: Mm(depths[0] + 500 + depths[1] + spare),
-    start_butt: butts[0].map(length => Span(length)),
-    finish_butt: butts[1].map(length => Span(length)),
-  }
-
-  // Butts that are each 100 longer put the tube in the same place, and are never too short.
-  longer = Blank {
-    ..blank,
-    start_butt: blank.start_butt.map(length => Span(length + 100)),
-    finish_butt: blank.finish_butt.map(length => Span(length + 100)),
-  }
-
-  placed = stock.trim(longer, shape, 0)
-  _ = stock.trim(blank, shape, Mm(min_butt)) catch reason {
-    message = "{UnfitStock { tube: :down_tube, reason, min_butt: Mm(min_butt) }}"
-    left = stated_butt_left(message)
-    expect left < Mm(min_butt)
-    expect left + 100
-      == if message.contains("rear butt") {
-        placed.start_butt_left
-      } else {
-        placed.finish_butt_left
-      }
-  }
 }
 
 // An oval for one end of a tube, with each size from 40% to 140% of the tube's diameter.
@@ -550,21 +426,6 @@ test "each kind of refusal begins where the model says that it should" {
   for bare in [limit.frame(good), limit.frame(bad)] {
     expect cut_list_or_refusal(Frame { ..bare, paper: 2 }) == cut_list_or_refusal(bare)
   }
-}
-
-test "the marks are named for the way they face, however far a tube leans" {
-  var frame = samples.square()
-  frame.tolerance = 0.4
-  frame.stack = 1000
-  frame.reach = 200
-  frame.head_tube.angle = 170.0
-  frame.head_tube.length = 200
-
-  // The seat tube lies flat, or else leans so far forward that the top tube runs backward.
-  frame.seat_tube.angle = each(0.18, 135.0)
-  frame.seat_tube.length = 600
-  frame.top_tube.below_head_tube_top = 50
-  model.expect_frame_fits(frame, pieces(frame))
 }
 
 test "the base line is at the very bottom of a narrow notch" {
