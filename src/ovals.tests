@@ -1,14 +1,13 @@
 // The owner's own plans for frames with ovals. Each test shows just the tubes and templates that
 // its ovals change.
 import ./frame { Frame, Oval, Tubing }
-import ./plan
-import ./report
+import ./printouts { report_of }
 import ./samples
 
 const round_report: Str = embed "golden/owners_road.txt"
 
 test "the plan with no ovals is the one that the others are compared with" {
-  expect report.text(plan.pieces(samples.owners_road())) == round_report
+  expect report_of(samples.owners_road()) == round_report
 }
 
 // The title, each tube's entry in the cut list, and each template.
@@ -23,7 +22,7 @@ fn changes_from_round(design: Frame) -> Text {
   var round = blocks(round_report), changed = List<Text>()
   if design.rear is none { round.retain(block => not block.contains("stay")) }
 
-  printed = blocks(report.text(plan.pieces(design)))
+  printed = blocks(report_of(design))
   expect printed.size == round.size
   for at, block in printed {
     if block != round[at] { changed.push(block) }

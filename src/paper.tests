@@ -1,8 +1,7 @@
 // The owner's own plans for paper of several thicknesses. Their tolerance is so loose that only the
 // marks are printed.
 import ./frame { Frame, Paper }
-import ./plan
-import ./report
+import ./printouts { report_of }
 import ./samples { rear_of }
 
 fn with_raised_down_tube(paper: Paper) -> Frame {
@@ -69,7 +68,7 @@ const main_triangle_cut_list = """
 
 fn expect_main_triangle(paper: Paper, templates: Str) {
   road = samples.without_stays(with_raised_down_tube(paper))
-  expect report.text(plan.pieces(road)) == "{main_triangle_cut_list}\n\n{templates}"
+  expect report_of(road) == "{main_triangle_cut_list}\n\n{templates}"
 }
 
 test "with no thickness, the templates are for the bare tube" {
@@ -214,7 +213,7 @@ test "a whole frame on thin card" {
   rear.seatstays.offset = 5
   rear.seatstays.below_seat_tube_top = 55
 
-  expect report.text(plan.pieces(road)) == """
+  expect report_of(road) == """
     {main_triangle_cut_list}
 
     left_chainstay, 22.2 diameter

@@ -2,12 +2,11 @@
 // arithmetic.
 import ./frame { Butt, Frame, Oval, Stock, Tubing }
 import ./parts { Tube }
-import ./plan
-import ./report
+import ./printouts { report_of }
 import ./samples { rear_of }
 
 fn cut_list_entry(design: Frame, tube: Tube) -> Text {
-  printed = report.text(plan.pieces(design))
+  printed = report_of(design)
   printed.split_text("\n\n").first_where(entry => entry.starts_with(tube.name))
     else panic("the tube is listed")
 }

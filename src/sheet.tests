@@ -1,5 +1,6 @@
 import ./frame { Frame, Oval, Paper, Tubing }
 import ./parts { Side }
+import ./printouts { page_of }
 import ./samples { rear_of }
 
 // These are the points that report.tests prints.
@@ -58,19 +59,19 @@ test "each tube's section has its whole cut list, and its own templates with eve
 }
 
 test "the page lists each oval, and says how to set its marks" {
-  drawn = page(plan.pieces(frame.read(samples.oval_chainstays_json))).into_text()
+  drawn = page_of(frame.read(samples.oval_chainstays_json))
   expect drawn.count("<tr><td>oval, front</td><td>30 tall, 17 wide</td></tr>") == 2
   expect drawn.count(`<line class="base" x1="0" y1="0" x2="75.246"`) == 2
   expect drawn.contains("millimeters. On an oval end, set the marks on the oval's axes")
-  expect not page(plan.pieces(samples.road())).into_text().contains("oval")
+  expect not page_of(samples.road()).contains("oval")
 }
 
 test "the page is drawn for the paper, and its opening paragraph says how thick that is" {
   var design = frame.read(samples.oval_chainstays_json)
-  expect not page(plan.pieces(design)).into_text().contains("paper")
+  expect not page_of(design).contains("paper")
 
   design.paper = 0.25
-  drawn = page(plan.pieces(design)).into_text()
+  drawn = page_of(design)
   (opening, _) = drawn.cut_text("</p>")
   expect opening.ends_with("height. These templates are drawn for paper that is 0.25 mm thick.")
   expect drawn.count(`<line class="base" x1="0" y1="0" x2="76.032"`) == 2
@@ -169,7 +170,7 @@ test "a template that's exactly 182 wide gets no warning, and one that's a thous
   (tall, wide, around, warnings) = each((Mm(53), Mm(62.663), Mm(182), 0), (50, 65.354, 182.001, 1))
   var design = large_frame()
   design.down_tube.tubing.ovals = [Oval { at: each(Side.rear, :front), tall, wide }]
-  drawn = page(plan.pieces(design)).into_text()
+  drawn = page_of(design)
   expect drawn.contains("<line class=\"base\" x1=\"0\" y1=\"0\" x2=\"{around}\"")
   expect warnings_in(drawn).size == warnings
 }
