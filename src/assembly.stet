@@ -1,5 +1,5 @@
 // The order of assembly, which decides who is cut to fit whom.
-import ./parts { End, Tube, host }
+import ./parts { End, Tube, host_of }
 
 pub type BadOrder = missing(Tube) | repeated(Tube) | not_in_frame(Tube) | before_host(Tube, Tube)
 
@@ -9,8 +9,8 @@ BadOrder is Shown {
       :missing(tube) => "the order leaves out {tube.name}"
       :repeated(tube) => "the order has {tube.name} more than once"
       :not_in_frame(tube) => "the order has {tube.name}, but the frame doesn't"
-      :before_host(tube, hub) =>
-        "{tube.name} ends on {hub.name}, so it has to come later in the order"
+      :before_host(tube, host) =>
+        "{tube.name} ends on {host.name}, so it has to come later in the order"
     }
   }
 }
@@ -39,7 +39,7 @@ pub spec fn is_good_order(order: [Tube], tubes: [Tube]) -> Bool {
 
 spec fn follows_its_hosts(order: [Tube], tube: Tube) -> Bool {
   every end: End {
-    if host(tube, end) is some(hub) { is_before(order, hub, tube) }
+    if host_of(tube, end) is some(host) { is_before(order, host, tube) }
   }
 }
 
@@ -48,8 +48,8 @@ pub spec fn BadOrder.is_true_of(self, order: [Tube], tubes: [Tube]) -> Bool {
     :missing(tube) => tubes.has(tube) and not order.has(tube)
     :repeated(tube) => any at in 0..order.size { order[at] == tube and order[..at].has(tube) }
     :not_in_frame(tube) => order.has(tube) and not tubes.has(tube)
-    :before_host(tube, hub) =>
-      order.has(tube) and tube.ends_on(hub) and not is_before(order, hub, tube)
+    :before_host(tube, host) =>
+      order.has(tube) and tube.ends_on(host) and not is_before(order, host, tube)
   }
 }
 
@@ -79,8 +79,8 @@ pub fn check_order(order: [Tube], tubes: [Tube]) {
     invariant every i in 0..at { follows_its_hosts(order, order[i]) }
 
     for end in End.all {
-      if host(tube, end) is some(hub) and not order[..at].has(hub) {
-        fail BadOrder.before_host(tube, hub)
+      if host_of(tube, end) is some(host) and not order[..at].has(host) {
+        fail BadOrder.before_host(tube, host)
       }
     }
   }
@@ -101,6 +101,6 @@ pub fn cut_to_fit(order: [Tube], tube: Tube, end: End) -> List<Tube> {
 // both did there'd be a hole between them.
 pub proof fn just_one_gives_way(order: [Tube], a: Tube, a_end: End, b: Tube, b_end: End) {
   require a != b, order.has(a), order.has(b)
-  require host(a, a_end) is not none, host(a, a_end) == host(b, b_end)
+  require host_of(a, a_end) is not none, host_of(a, a_end) == host_of(b, b_end)
   claim cut_to_fit(order, a, a_end).has(b) != cut_to_fit(order, b, b_end).has(a)
 }

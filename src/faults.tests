@@ -25,15 +25,15 @@ fn top_tube_above_down_tube(frame: Frame) -> F64 {
   (rod(frame, :top_tube).to - rod(frame, :down_tube).to).dot(rod(frame, :head_tube).direction())
 }
 
-fn end_on(tube: Tube, hub: Tube) -> End {
-  if lands_on(tube)[0] == hub { :start } else { :finish }
+fn end_on(tube: Tube, host: Tube) -> End {
+  if lands_on(tube)[0] == host { :start } else { :finish }
 }
 
-fn width_to_spare(frame: Frame, tube: Tube, hub: Tube) -> F64 {
+fn width_to_spare(frame: Frame, tube: Tube, host: Tube) -> F64 {
   offset = if tube is :left_seatstay | :right_seatstay { rod(frame, tube).to.y.abs() } else { 0.0 }
-  (own, host) = (half_rod(frame, tube, end_on(tube, hub)), rod(frame, hub))
-  across = own.direction().cross(host.direction()).normalize() else vec3(0.0, 1.0, 0.0)
-  host.radii.x - own.half_breadth(across) - offset
+  (own, host_rod) = (half_rod(frame, tube, end_on(tube, host)), rod(frame, host))
+  across = own.direction().cross(host_rod.direction()).normalize() else vec3(0.0, 1.0, 0.0)
+  host_rod.radii.x - own.half_breadth(across) - offset
 }
 
 fn distance_to_center_line(point: Vector, other: Rod) -> F64 {
@@ -46,15 +46,18 @@ fn distance_to_center_line(point: Vector, other: Rod) -> F64 {
 // The half's solid, to the middle of its joint, or to an oval's tip if that's farther.
 fn solid(frame: Frame, tube: Tube, end: End) -> Rod {
   part = half_rod(frame, tube, end)
-  some(hub) = lands_on(tube)[Int(end)] else return part
+  some(host) = lands_on(tube)[Int(end)] else return part
   if model.oval(frame, tube, end) is none { return part }
 
-  (along, host) = (part.direction(), rod(frame, hub))
-  some(across) = along.cross(host.direction()).normalize() else return part
-  angle = along.dot(host.direction()).abs().acos()
-  room = host.radii.x - distance_to_center_line(part.from, endless(host))
+  (along, host_rod) = (part.direction(), rod(frame, host))
+  some(across) = along.cross(host_rod.direction()).normalize() else return part
+  angle = along.dot(host_rod.direction()).abs().acos()
+  room = host_rod.radii.x - distance_to_center_line(part.from, endless(host_rod))
   past_middle = part.half_breadth(along.cross(across)) / angle.tan() - room / angle.sin()
-  Rod { ..part, from: part.from - along * past_middle.clamp(0.0, (host.to - host.from).length()) }
+  Rod {
+    ..part,
+    from: part.from - along * past_middle.clamp(0.0, (host_rod.to - host_rod.from).length()),
+  }
 }
 
 fn gap(own: Rod, theirs: Rod) -> F64 {
@@ -72,8 +75,10 @@ fn clearance(frame: Frame, tube: Tube, other: Tube) -> F64 {
   var least = F64.infinity()
   if other == tube or lands_on(other).has(tube) { return least }
 
-  for at, hub in lands_on(tube) {
-    if hub is some(shared_hub) and (other == shared_hub or lands_on(other).has(hub)) { continue }
+  for at, host in lands_on(tube) {
+    if host is some(shared_host) and (other == shared_host or lands_on(other).has(host)) {
+      continue
+    }
 
     // A sliver of the other half stands for the step between the two.
     rest = half_rod(frame, tube, End.all[1 - at])
@@ -92,27 +97,27 @@ fn endless(part: Rod) -> Rod {
 }
 
 // How far from the ends of its host the tube's rim would land, if the host went on and on.
-fn landing_to_spare(frame: Frame, tube: Tube, hub: Tube) -> F64 {
-  half = model.half(frame, tube, end_on(tube, hub))
-  host = rod(frame, hub)
-  axis = host.direction()
+fn landing_to_spare(frame: Frame, tube: Tube, host: Tube) -> F64 {
+  half = model.half(frame, tube, end_on(tube, host))
+  host_rod = rod(frame, host)
+  axis = host_rod.direction()
   half.lowest(half.quarters(), around => {
-    (place, distance) = half.first_touch(endless(host), around)
+    (place, distance) = half.first_touch(endless(host_rod), around)
     if distance == F64.infinity() { return -distance }
 
     landing = place + half.heading * distance
-    min((landing - host.from).dot(axis), (host.to - landing).dot(axis))
+    min((landing - host_rod.from).dot(axis), (host_rod.to - landing).dot(axis))
   })
 }
 
 // How far the tube's rim is above its host's oval half, or else how nearly that's in its way.
-fn round_host_to_spare(frame: Frame, tube: Tube, hub: Tube) -> F64 {
-  if model.oval(frame, hub, :start) is none { return F64.infinity() }
+fn round_host_to_spare(frame: Frame, tube: Tube, host: Tube) -> F64 {
+  if model.oval(frame, host, :start) is none { return F64.infinity() }
 
-  half = model.half(frame, tube, end_on(tube, hub))
-  oval = half_rod(frame, hub, :start)
+  half = model.half(frame, tube, end_on(tube, host))
+  oval = half_rod(frame, host, :start)
   half.lowest(half.quarters(), around => {
-    (_, to_round) = half.first_touch(endless(rod(frame, hub)), around)
+    (_, to_round) = half.first_touch(endless(rod(frame, host)), around)
     rim = (half.surface(around).0 + half.heading * to_round - oval.to).dot(oval.direction())
     (place, to_oval) = half.first_touch(endless(oval), around)
     if to_oval == F64.infinity() { return rim }
@@ -149,13 +154,13 @@ pub fn expect_right_verdict(frame: Frame) -> Str? {
     (fault, is_real) = match e {
       BadGeometry(:no_length(tube)) => ("no length", length(frame, tube) < 0.0005)
       BadGeometry(:tubes_cross) => ("tubes cross", top_tube_above_down_tube(frame) < -rounding)
-      BadGeometry(:too_wide(tube, hub)) =>
-        ("too wide", lands_on(tube).has(hub) and width_to_spare(frame, tube, hub) < -rounding)
+      BadGeometry(:too_wide(tube, host)) =>
+        ("too wide", lands_on(tube).has(host) and width_to_spare(frame, tube, host) < -rounding)
       BadGeometry(:collision(tube, other)) => ("collision", clearance(frame, tube, other) < doubt)
-      Overhang { tube, hub } =>
-        ("overhang", lands_on(tube).has(hub) and landing_to_spare(frame, tube, hub) < doubt)
-      OvalHost { tube, hub } =>
-        ("oval host", lands_on(tube).has(hub) and round_host_to_spare(frame, tube, hub) < doubt)
+      Overhang { tube, host } =>
+        ("overhang", lands_on(tube).has(host) and landing_to_spare(frame, tube, host) < doubt)
+      OvalHost { tube, host } =>
+        ("oval host", lands_on(tube).has(host) and round_host_to_spare(frame, tube, host) < doubt)
       UnfitStock(unfit) => ("stock", model.stock_to_spare(frame, unfit.tube) <= doubt)
       else => ("order", false)
     }

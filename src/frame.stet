@@ -1,7 +1,7 @@
 // What the builder enters. README.md describes each field.
 import json { Json }
 import ./mm { Distance, Length, Mm }
-import ./parts { End, Side, Tube, host }
+import ./parts { End, Side, Tube, host_of }
 
 // A template's coordinates are in thousandths, so it couldn't keep to much less than this.
 pub type Tolerance = Mm where 0.005 <= it <= 10_000
@@ -139,8 +139,9 @@ spec fn is_good_oval(oval: Oval, tube: Tube, tubing: Tubing) -> Bool {
   opaque
   smaller = min(oval.tall.units, oval.wide.units)
   larger = max(oval.tall.units, oval.wide.units)
-  (any end: End { tube.side_of(end) == oval.at and host(tube, end) is not none })
-    and tubing.wall_at(oval.at).units * 2 * larger < smaller * smaller
+  (any end: End {
+    tube.side_of(end) == oval.at and host_of(tube, end) is not none
+  }) and tubing.wall_at(oval.at).units * 2 * larger < smaller * smaller
 }
 
 pub fn read(source: [u8]) -> Frame {
@@ -168,7 +169,7 @@ fn check_oval(oval: Oval, tube: Tube, tubing: Tubing) {
   claim succeeds == is_good_oval(oval, tube, tubing)
 
   end = tube.end_at(oval.at) else fail NoSuchEnd { tube, feature: :oval, end: oval.at }
-  if host(tube, end) is none { fail BadOval.square_end(tube, oval.at) }
+  if host_of(tube, end) is none { fail BadOval.square_end(tube, oval.at) }
 
   (wall, radius) = (tubing.wall_at(oval.at), oval.tightest_radius())
   if wall >= radius { fail BadOval.thick_wall(tube, oval.at, wall, radius) }

@@ -6,44 +6,49 @@ import vectors { Vec2, vec2 }
 import ./cylinder { Cylinder, Vector, leftward, rounding }
 import ./layout { Layout }
 import ./libm { Libm }
-import ./parts { End, Side, Tube, host, opposite }
+import ./parts { End, Side, Tube, host_of, opposite }
 import ./section { Bearing, Section }
 
 // The setback is measured along the tube, from the middle of the joint.
 pub data Contact { setback: F64, against: Tube }
 
-pub data Overhang { tube: Tube, hub: Tube }
+pub data Overhang { tube: Tube, host: Tube }
 
 Overhang is Shown {
-  fn text(self) -> Text { "{@tube.name} runs off the end of {@hub.name}" }
+  fn text(self) -> Text { "{@tube.name} runs off the end of {@host.name}" }
 }
 
-pub data OvalHost { tube: Tube, hub: Tube }
+pub data OvalHost { tube: Tube, host: Tube }
 
 OvalHost is Shown {
-  fn text(self) -> Text { "{@tube.name} would touch the oval half of {@hub.name}" }
+  fn text(self) -> Text { "{@tube.name} would touch the oval half of {@host.name}" }
 }
 
 // An earlier tube's unfiled shape. It begins at a plane, in place of the solid's own start.
 data Obstacle { tube: Tube, solid: Cylinder, plane_point: Vector, plane_normal: Vector }
 
-fn Obstacle.new(layout: Layout, tube: Tube, hub: Tube) -> Obstacle {
-  around = layout.cylinder(hub)
-  if tube == hub {
-    return Obstacle { tube, solid: around, plane_point: around.start, plane_normal: around.axis }
+fn Obstacle.new(layout: Layout, tube: Tube, host: Tube) -> Obstacle {
+  host_tube = layout.cylinder(host)
+  if tube == host {
+    return Obstacle {
+      tube,
+      solid: host_tube,
+      plane_point: host_tube.start,
+      plane_normal: host_tube.axis,
+    }
   }
 
   // Another tube on the host begins at a plane through the host's center line. A tall oval's flat
   // end could fall short of the host on one side, and come out through the other.
-  solid = layout.half(tube, if host(tube, :start) == hub { :start } else { :finish })
-  away = around.axis.cross(solid.axis.cross(around.axis))
-  Obstacle { tube, solid, plane_point: around.start, plane_normal: away }
+  solid = layout.half(tube, if host_of(tube, :start) == host { :start } else { :finish })
+  away = host_tube.axis.cross(solid.axis.cross(host_tube.axis))
+  Obstacle { tube, solid, plane_point: host_tube.start, plane_normal: away }
 }
 
 // The only end of a host that can be oval is the seat tube's bottom, which is its start.
-fn Obstacle.oval_half(layout: Layout, hub: Tube) -> Obstacle? {
-  if not layout.is_oval(hub, :start) { return none }
-  Obstacle { ..Obstacle.new(layout, hub, hub), solid: layout.half(hub, :start) }
+fn Obstacle.oval_half(layout: Layout, host: Tube) -> Obstacle? {
+  if not layout.is_oval(host, :start) { return none }
+  Obstacle { ..Obstacle.new(layout, host, host), solid: layout.half(host, :start) }
 }
 
 // Whether a place on the endless tube is really on the obstacle.
@@ -54,7 +59,7 @@ fn Obstacle.includes(self, place: Vector) -> Bool {
 
 pub type Joint {
   tube: Tube,
-  hub: Tube,
+  host: Tube,
   body: Cylinder,  // The half of the tube that starts at this joint.
   pub readonly wall: F64,
   seam: Vector,
@@ -62,7 +67,7 @@ pub type Joint {
   obstacles: List<Obstacle>,
   oval_half: Obstacle?,  // The host's, which this end has to stay clear of.
 }
-  claim @is_cut_to_fit(@hub)
+  claim @is_cut_to_fit(@host)
 
 pub spec fn Joint.is_cut_to_fit(self, other: Tube) -> Bool {
   opaque
@@ -71,7 +76,7 @@ pub spec fn Joint.is_cut_to_fit(self, other: Tube) -> Bool {
 
 // `earlier` is the tubes that this end is cut to fit, of which its host is one.
 pub fn Joint.new(layout: Layout, tube: Tube, end: End, wall: F64, earlier: [Tube]) -> Joint {
-  require host(tube, end) is some(first) and earlier.has(first)
+  require host_of(tube, end) is some(first) and earlier.has(first)
   claim every other: Tube { result.is_cut_to_fit(other) == earlier.has(other) }
 
   // The seam is square to the tube and faces neither left nor right, which leaves two choices.
@@ -81,16 +86,16 @@ pub fn Joint.new(layout: Layout, tube: Tube, end: End, wall: F64, earlier: [Tube
   seam = seam / cylinder.length_of(seam)
 
   body = layout.half(tube, end)
-  hub = host(tube, end) else panic("that's required")
+  host = host_of(tube, end) else panic("that's required")
   Joint {
     tube,
-    hub,
+    host,
     body,
     wall,
     seam,
     quarter_turn: seam.cross(body.axis),
-    obstacles: earlier.map(other => Obstacle.new(layout, other, hub)),
-    oval_half: Obstacle.oval_half(layout, hub),
+    obstacles: earlier.map(other => Obstacle.new(layout, other, host)),
+    oval_half: Obstacle.oval_half(layout, host),
   }
 }
 
@@ -126,15 +131,15 @@ pub fn Joint.contacts(self, bearings: [Bearing]) -> List<Contact> {
     every Joint.setbacks returned hits { clears(result, hits) }
   }
 
-  var contacts = List.filled(bearings.size, Contact { setback: -F64.infinity(), against: @hub })
+  var contacts = List.filled(bearings.size, Contact { setback: -F64.infinity(), against: @host })
   for obstacle in @obstacles {
     against = obstacle.tube
     for at, hit in @setbacks(obstacle, bearings) {
       if hit is some(setback) {
-        if against == @hub { @check_host_is_round(bearings[at], setback) }
+        if against == @host { @check_host_is_round(bearings[at], setback) }
         if setback > contacts[at].setback { contacts[at] = Contact { setback, against } }
-      } else if against == @hub {
-        fail Overhang { tube: @tube, hub: @hub }
+      } else if against == @host {
+        fail Overhang { tube: @tube, host: @host }
       }
     }
   }
@@ -144,7 +149,7 @@ pub fn Joint.contacts(self, bearings: [Bearing]) -> List<Contact> {
   if @oval_half is some(oval) {
     for at, hit in @setbacks(oval, bearings) {
       if hit is some(setback) and setback > contacts[at].setback {
-        fail OvalHost { tube: @tube, hub: @hub }
+        fail OvalHost { tube: @tube, host: @host }
       }
     }
   }
@@ -156,7 +161,7 @@ pub fn Joint.contacts(self, bearings: [Bearing]) -> List<Contact> {
 fn Joint.check_host_is_round(self, bearing: Bearing, setback: F64) {
   some(oval) = @oval_half else return
   rim = @body.at(setback) + @in_space(@body.section.place(bearing))
-  if oval.includes(rim) { fail OvalHost { tube: @tube, hub: @hub } }
+  if oval.includes(rim) { fail OvalHost { tube: @tube, host: @host } }
 }
 
 // How the tube's cross section looks in an obstacle's: where its center is, and where its axes

@@ -42,7 +42,7 @@ test "a tube has to land on its host all the way round" {
   frame.top_tube.below_head_tube_top = 10
   expect quarter_contacts(frame, :top_tube, :finish, [:head_tube]) fails Overhang {
     tube: :top_tube,
-    hub: :head_tube,
+    host: :head_tube,
   }
 }
 
@@ -106,7 +106,7 @@ test "a rim has to stay above the oval half of its host, even if that oval is a 
   } else {
     expect quarter_contacts(frame, :top_tube, :start, [:seat_tube]) fails OvalHost {
       tube: :top_tube,
-      hub: :seat_tube,
+      host: :seat_tube,
     }
   }
 }

@@ -3,7 +3,7 @@ import vectors { vec3 }
 import ./cylinder { Cylinder, Vector, leftward, rounding }
 import ./frame { Frame, Rear, Upright }
 import ./libm
-import ./parts { End, Tube, host }
+import ./parts { End, Tube, host_of }
 import ./section { Section }
 
 // Each cylinder is a whole tube, round at its diameter. An oval takes the place of half of one.
@@ -16,7 +16,7 @@ BadGeometry is Shown {
     match self {
       :no_length(tube) => "the dimensions leave {tube.name} no length"
       :tubes_cross => "top_tube meets head_tube below down_tube"
-      :too_wide(tube, hub) => "{tube.name} sticks out past the sides of {hub.name}"
+      :too_wide(tube, host) => "{tube.name} sticks out past the sides of {host.name}"
       :collision(tube, other) => "{tube.name} runs into {other.name} away from any joint of theirs"
     }
   }
@@ -52,10 +52,10 @@ pub fn Layout.is_oval(self, tube: Tube, end: End) -> Bool { @ovals.has((tube, en
 // Each end has to lie within its host's sides, or part of its rim would have nothing to be brazed
 // to.
 fn Layout.check_width(self, tube: Tube, end: End) {
-  hub = host(tube, end) else return
-  around = @cylinder(hub)
-  if @half(tube, end).reach_across(around) > around.section.half_wide + rounding {
-    fail BadGeometry.too_wide(tube, hub)
+  host = host_of(tube, end) else return
+  host_tube = @cylinder(host)
+  if @half(tube, end).reach_across(host_tube) > host_tube.section.half_wide + rounding {
+    fail BadGeometry.too_wide(tube, host)
   }
 }
 
@@ -84,8 +84,8 @@ fn Layout.check_clearance(self, tube: Tube, end: End) {
 // The room that half of a tube takes up.
 fn Layout.solid(self, tube: Tube, end: End) -> Cylinder {
   half = @half(tube, end)
-  if @is_oval(tube, end) and host(tube, end) is some(hub) {
-    half.run_on_to_tip(@cylinder(hub))
+  if @is_oval(tube, end) and host_of(tube, end) is some(host) {
+    half.run_on_to_tip(@cylinder(host))
   } else {
     half
   }

@@ -125,10 +125,10 @@ fn unfiled(frame: Frame, tube: Tube) -> List<Rod> {
 
   End.all.map(end => {
     part = half_rod(frame, tube, end)
-    some(hub) = lands_on(tube)[Int(end)] else return part
-    (along, host) = (part.direction(), rod(frame, hub))
-    slant = along - host.direction() * along.dot(host.direction())
-    to_middle = (host.from - part.from).dot(slant) / along.dot(slant)
+    some(host) = lands_on(tube)[Int(end)] else return part
+    (along, host_rod) = (part.direction(), rod(frame, host))
+    slant = along - host_rod.direction() * along.dot(host_rod.direction())
+    to_middle = (host_rod.from - part.from).dot(slant) / along.dot(slant)
     Rod { ..part, from: part.from + along * to_middle, slant }
   })
 }

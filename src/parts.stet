@@ -43,8 +43,8 @@ pub fn Tube.end_at(self, side: Side) -> End? {
   if side == @start { :start } else if side == @finish { :finish } else { none }
 }
 
-// The tube that this end butts up against. An end that has none is cut square.
-pub table host(tube: Tube, end: End) -> Tube? {
+// An end's host is the tube that it stands on. An end that has none is cut square.
+pub table host_of(tube: Tube, end: End) -> Tube? {
   :seat_tube or :down_tube            | :start  => :shell
   :top_tube                           | :start  => :seat_tube
   :down_tube or :top_tube             | :finish => :head_tube
@@ -54,10 +54,10 @@ pub table host(tube: Tube, end: End) -> Tube? {
 }
 
 pub fn Tube.ends_on(self, other: Tube) -> Bool {
-  host(self, :start) == other or host(self, :finish) == other
+  host_of(self, :start) == other or host_of(self, :finish) == other
 }
 
 // Whether `other` belongs to the joint at this end: it's the host, or it ends on the same host.
 pub fn Tube.meets(self, end: End, other: Tube) -> Bool {
-  other != self and host(self, end) is some(hub) and (other == hub or other.ends_on(hub))
+  other != self and host_of(self, end) is some(host) and (other == host or other.ends_on(host))
 }

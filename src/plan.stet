@@ -4,7 +4,7 @@ import ./frame { Frame, Tubing }
 import ./joint { Joint }
 import ./layout { Layout }
 import ./mm { Distance, Mm }
-import ./parts { End, Side, Tube, host }
+import ./parts { End, Side, Tube, host_of }
 import ./stock { Blank, Shape, Span, Trim, Unfit }
 import ./tracing { Miter }
 
@@ -39,7 +39,7 @@ UnfitStock is Shown {
 // the builder's tolerance and for his paper. Only an end that has no host is left square.
 spec fn is_right_cut(cut: Miter?, frame: Frame, tube: Tube, end: End) -> Bool {
   opaque
-  some(traced) = cut else return host(tube, end) is none
+  some(traced) = cut else return host_of(tube, end) is none
   (every other: Tube {
     traced.joint.is_cut_to_fit(other)
       == (tube.meets(end, other) and assembly.is_before(frame.order, other, tube))
@@ -170,7 +170,7 @@ fn mitered(frame: Frame, layout: Layout, tube: Tube) -> Piece {
 fn miter(frame: Frame, layout: Layout, tube: Tube, end: End) -> Miter? {
   claim if succeeds { is_right_cut(result, frame, tube, end) }
 
-  if host(tube, end) is none { return none }
+  if host_of(tube, end) is none { return none }
 
   earlier = assembly.cut_to_fit(frame.order, tube, end)
   wall = frame.tubing(tube).wall_at(tube.side_of(end))
