@@ -12,36 +12,48 @@ pub const leftward: Vector = vec3(0.0, 1.0, 0.0)
 // An allowance for the floats' rounding, so that it doesn't decide an exact tie.
 pub const rounding = 1e-9
 
-// The tube before it's mitered, from the middle of one joint to the middle of the other, or a
-// part of that.
-pub data Cylinder { start: Vector, axis: Vector, length: F64, section: Section }
-
 pub fn length_of(arrow: Vector) -> F64 { libm.sqrt(arrow.length_squared()) }
 
+// A tube's center line, from the middle of one joint to the middle of the other, or a part of that.
+pub data Line { start: Vector, axis: Vector, length: F64 }
+
 // Returns none if the two ends are too close together to give a direction.
-pub fn Cylinder.between(start: Vector, finish: Vector, section: Section) -> Cylinder? {
+pub fn Line.between(start: Vector, finish: Vector) -> Line? {
   length = length_of(finish - start)
   if length < 0.0005 { return none }
-  Cylinder { start, axis: (finish - start) / length, length, section }
+  Line { start, axis: (finish - start) / length, length }
 }
 
-pub fn Cylinder.at(self, distance: F64) -> Vector { @start + @axis * distance }
+pub fn Line.at(self, distance: F64) -> Vector { @start + @axis * distance }
 
-// The same tube, starting from the given end.
-pub fn Cylinder.seen_from(self, end: End) -> Cylinder {
+// The same line, starting from the given end.
+pub fn Line.seen_from(self, end: End) -> Line {
   match end {
     :start => self
-    :finish => Cylinder { ..self, start: @at(@length), axis: -@axis }
+    :finish => Line { ..self, start: @at(@length), axis: -@axis }
   }
 }
 
-pub fn Cylinder.first_half(self) -> Cylinder { Cylinder { ..self, length: @length / 2.0 } }
+pub fn Line.first_half(self) -> Line { Line { ..self, length: @length / 2.0 } }
 
-fn Cylinder.middle(self) -> Vector { @at(@length / 2.0) }
+// The line from this far along it. A negative distance lengthens it.
+pub fn Line.starting_at(self, distance: F64) -> Line {
+  Line { ..self, start: @at(distance), length: @length - distance }
+}
+
+fn Line.middle(self) -> Vector { @at(@length / 2.0) }
+
+// A stretch of tube that has one shape all along, before it's mitered.
+pub data Cylinder { line: Line, section: Section }
+
+// A whole tube, as it is to the tubes that end on it. They may meet it only where it's round.
+pub data Host { line: Line, radius: F64 }
+
+pub fn Host.cylinder(self) -> Cylinder { Cylinder { line: @line, section: Section.round(@radius) } }
 
 // An oval's tall axis is square to the tube, and faces neither left nor right.
-fn Cylinder.tall_axis(self) -> Vector { square_to_both(@axis, leftward) }
-fn Cylinder.wide_axis(self) -> Vector { @tall_axis().cross(@axis) }
+fn Cylinder.tall_axis(self) -> Vector { square_to_both(@line.axis, leftward) }
+fn Cylinder.wide_axis(self) -> Vector { @tall_axis().cross(@line.axis) }
 
 // The direction has to be square to the tube.
 fn Cylinder.bearing(self, direction: Vector) -> Bearing {
@@ -55,27 +67,30 @@ pub fn Cylinder.as_if_round(self, arrow: Vector) -> Vector {
   arrow + tall_axis * (arrow.dot(tall_axis) * (@section.half_wide / @section.half_tall - 1.0))
 }
 
+// The radius that the tube would then have.
+pub fn Cylinder.radius_as_if_round(self) -> F64 { @section.half_wide }
+
 // How far across its host the tube reaches, from the host's center line. If it starts off that
 // line, the whole offset counts.
-pub fn Cylinder.reach_across(self, host: Cylinder) -> F64 {
-  @off_center(host) + @section.reach(@bearing(square_to_both(@axis, host.axis)))
+pub fn Cylinder.reach_across(self, host: Host) -> F64 {
+  @off_center(host) + @section.reach(@bearing(square_to_both(@line.axis, host.line.axis)))
 }
 
-fn Cylinder.off_center(self, host: Cylinder) -> F64 {
-  length_of((@start - host.start).cross(host.axis))
+fn Cylinder.off_center(self, host: Host) -> F64 {
+  length_of((@line.start - host.line.start).cross(host.line.axis))
 }
 
 // If a tall oval meets its host at a slant, its flat end would stand out from the host on one side.
 // The tube's tip is then beyond the middle of the joint, and this lengthens it to there.
-pub fn Cylinder.run_on_to_tip(self, host: Cylinder) -> Cylinder {
-  along_host = @axis.cross(square_to_both(@axis, host.axis))
-  lean = @section.reach(@bearing(along_host)) * @axis.dot(host.axis).abs()
-  stands_out = @off_center(host) + lean - host.section.half_wide
+pub fn Cylinder.run_on_to_tip(self, host: Host) -> Cylinder {
+  along_host = @line.axis.cross(square_to_both(@line.axis, host.line.axis))
+  lean = @section.reach(@bearing(along_host)) * @line.axis.dot(host.line.axis).abs()
+  stands_out = @off_center(host) + lean - host.radius
   if stands_out <= 0.0 { return self }
 
   // A tube that's nearly parallel to its host runs off the end of that before it has a tip.
-  extra = min(stands_out / @axis.cross(host.axis).length(), host.length)
-  Cylinder { ..self, start: @at(-extra), length: @length + extra }
+  extra = min(stands_out / @line.axis.cross(host.line.axis).length(), host.line.length)
+  Cylinder { ..self, line: @line.starting_at(-extra) }
 }
 
 // Whether the two solids touch or overlap. Their ends are flat.
@@ -83,7 +98,7 @@ pub fn Cylinder.run_on_to_tip(self, host: Cylinder) -> Cylinder {
 // A plane that's parallel to both center lines cuts each tube in a rectangle. As the plane moves
 // through them, the rectangles' overlap rises to a single peak, so a search by thirds finds it.
 pub fn Cylinder.collides_with(self, other: Cylinder) -> Bool {
-  normal = square_to_both(@axis, other.axis)
+  normal = square_to_both(@line.axis, other.line.axis)
   (ours, theirs) = (@sliced(normal), other.sliced(normal))
   var low = max(ours.level - ours.reach, theirs.level - theirs.reach)
   var high = min(ours.level + ours.reach, theirs.level + theirs.reach)
@@ -126,13 +141,13 @@ fn Cylinder.sliced(self, normal: Vector) -> Sliced {
   edge = @section.place(bearing)
   Sliced {
     widest: Rectangle {
-      middle: @middle(),
-      along: @axis,
-      across: @axis.cross(normal),
-      half_length: @length / 2.0,
+      middle: @line.middle(),
+      along: @line.axis,
+      across: @line.axis.cross(normal),
+      half_length: @line.length / 2.0,
       half_width: @section.half_tall * @section.half_wide / reach,
     },
-    level: @middle().dot(normal),
+    level: @line.middle().dot(normal),
     reach,
     to_edge: @tall_axis() * edge.x + @wide_axis() * edge.y,
   }

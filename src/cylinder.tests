@@ -10,13 +10,23 @@ fn Corner.vector(self) -> Vector { vec3(F64(@x), F64(@y), F64(@z)) }
 
 fn Shape.cylinder(self) -> Cylinder? {
   section = Section { half_tall: F64(@radius), half_wide: F64(@oval_half_wide else @radius) }
-  Cylinder.between(@from.vector(), @to.vector(), section)
+  Cylinder { line: try Line.between(@from.vector(), @to.vector()), section }
 }
 
-fn Cylinder.moved(self, by: Vector) -> Cylinder { Cylinder { ..self, start: @start + by } }
+fn Cylinder.moved(self, by: Vector) -> Cylinder {
+  Cylinder { ..self, line: Line { ..@line, start: @line.start + by } }
+}
+
+fn Cylinder.turned(self, axis: Vector) -> Cylinder {
+  Cylinder { ..self, line: Line { ..@line, axis } }
+}
 
 fn Cylinder.rod(self) -> Rod {
-  Rod { from: @start, to: @at(@length), radii: vec2(@section.half_tall, @section.half_wide) }
+  Rod {
+    from: @line.start,
+    to: @line.at(@line.length),
+    radii: vec2(@section.half_tall, @section.half_wide),
+  }
 }
 
 fn gap(a: Cylinder, b: Cylinder) -> F64 { a.rod().gap_to(b.rod()) }
@@ -37,8 +47,8 @@ test "tubes that are drawn apart stop colliding just as their solids part" (
 ) {
   a = first.cylinder() else return
   b = second.cylinder() else return
-  var near = a.at(a.length / 2.0) - b.at(b.length / 2.0)
-  var far = near + (away.vector().normalize() else a.axis) * 30.0
+  var near = a.line.at(a.line.length / 2.0) - b.line.at(b.line.length / 2.0)
+  var far = near + (away.vector().normalize() else a.line.axis) * 30.0
   for _ in 0..30 {
     middle = (near + far) / 2.0
     if a.collides_with(b.moved(middle)) { near = middle } else { far = middle }
@@ -49,18 +59,16 @@ test "tubes that are drawn apart stop colliding just as their solids part" (
 
 test "tubes that only just touch collide, side to side or end to end" {
   a = Cylinder {
-    start: vec3(0.1, 0.2, 0.3),
-    axis: vec3(0.6, 0.0, 0.8),
-    length: 10.0,
+    line: Line { start: vec3(0.1, 0.2, 0.3), axis: vec3(0.6, 0.0, 0.8), length: 10.0 },
     section: Section.round(1.1),
   }
 
   space = each(0.0, 0.001)
   b = each(
     a.moved(leftward * (2.2 + space)),
-    a.moved(a.axis * (10.0 + space)),
-    Cylinder { ..a.moved(a.axis * 5.0 + leftward * (2.2 + space)), axis: vec3(0.8, 0.0, -0.6) },
-    Cylinder { ..a.moved(a.axis * 5.0 + leftward * (1.1 + space)), axis: leftward },
+    a.moved(a.line.axis * (10.0 + space)),
+    a.moved(a.line.axis * 5.0 + leftward * (2.2 + space)).turned(vec3(0.8, 0.0, -0.6)),
+    a.moved(a.line.axis * 5.0 + leftward * (1.1 + space)).turned(leftward),
   )
 
   expect a.collides_with(b) == (space == 0.0) and b.collides_with(a) == (space == 0.0)
@@ -68,7 +76,11 @@ test "tubes that only just touch collide, side to side or end to end" {
 
 test "an oval reaches half its height toward a tube above it, and half its width toward one beside it" {
   section = Section { half_tall: 15.0, half_wide: 8.5 }
-  oval = Cylinder { start: vec3(0.1, 0.2, 0.3), axis: vec3(0.6, 0.0, 0.8), length: 10.0, section }
+  oval = Cylinder {
+    line: Line { start: vec3(0.1, 0.2, 0.3), axis: vec3(0.6, 0.0, 0.8), length: 10.0 },
+    section,
+  }
+
   space = each(0.0, 0.001)
   apart = each(vec3(-0.8, 0.0, 0.6) * (17.0 + space), leftward * (10.5 + space))
   round = Cylinder { ..oval.moved(apart), section: Section.round(2.0) }
@@ -76,24 +88,20 @@ test "an oval reaches half its height toward a tube above it, and half its width
 }
 
 test "a tall oval at a slant runs on to its tip, and any other stops at the middle of the joint" {
-  host = Cylinder {
-    start: vec3(0.0, 0.0, -99.0),
-    axis: vec3(0.0, 0.0, 1.0),
-    length: 198.0,
-    section: Section.round(15.0),
+  host = Host {
+    line: Line { start: vec3(0.0, 0.0, -99.0), axis: vec3(0.0, 0.0, 1.0), length: 198.0 },
+    radius: 15.0,
   }
 
   // The sine is 0.6 and the cosine 0.8, so the tip is (half_tall * 0.8 - 15) / 0.6 past the middle.
   (half_tall, extra) = each((10.0, 0.0), (18.75, 0.0), (30.0, 15.0))
   section = Section { half_tall, half_wide: 12.0 }
   tube = Cylinder {
-    start: vec3(0.0, 0.0, 0.0),
-    axis: vec3(0.6, 0.0, each(0.8, -0.8)),
-    length: 50.0,
+    line: Line { start: vec3(0.0, 0.0, 0.0), axis: vec3(0.6, 0.0, each(0.8, -0.8)), length: 50.0 },
     section,
   }
 
   longer = tube.run_on_to_tip(host)
-  expect (longer.start - tube.at(-extra)).length() < 1e-9
-    and (longer.length - 50.0 - extra).abs() < 1e-9
+  expect (longer.line.start - tube.line.at(-extra)).length() < 1e-9
+    and (longer.line.length - 50.0 - extra).abs() < 1e-9
 }

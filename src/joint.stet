@@ -28,21 +28,17 @@ OvalHost is Shown {
 data Obstacle { tube: Tube, solid: Cylinder, plane_point: Vector, plane_normal: Vector }
 
 fn Obstacle.new(layout: Layout, tube: Tube, host: Tube) -> Obstacle {
-  host_tube = layout.cylinder(host)
+  host_line = layout.center_line(host)
   if tube == host {
-    return Obstacle {
-      tube,
-      solid: host_tube,
-      plane_point: host_tube.start,
-      plane_normal: host_tube.axis,
-    }
+    solid = layout.as_host(host).cylinder()
+    return Obstacle { tube, solid, plane_point: host_line.start, plane_normal: host_line.axis }
   }
 
   // Another tube on the host begins at a plane through the host's center line. A tall oval's flat
   // end could fall short of the host on one side, and come out through the other.
   solid = layout.half(tube, if host_of(tube, :start) == host { :start } else { :finish })
-  away = host_tube.axis.cross(solid.axis.cross(host_tube.axis))
-  Obstacle { tube, solid, plane_point: host_tube.start, plane_normal: away }
+  away = host_line.axis.cross(solid.line.axis.cross(host_line.axis))
+  Obstacle { tube, solid, plane_point: host_line.start, plane_normal: away }
 }
 
 // The only end of a host that can be oval is the seat tube's bottom, which is its start.
@@ -54,7 +50,7 @@ fn Obstacle.oval_half(layout: Layout, host: Tube) -> Obstacle? {
 // Whether a place on the endless tube is really on the obstacle.
 fn Obstacle.includes(self, place: Vector) -> Bool {
   (place - @plane_point).dot(@plane_normal) >= -rounding
-    and (place - @solid.start).dot(@solid.axis) <= @solid.length + rounding
+    and (place - @solid.line.start).dot(@solid.line.axis) <= @solid.line.length + rounding
 }
 
 pub type Joint {
@@ -80,7 +76,7 @@ pub fn Joint.new(layout: Layout, tube: Tube, end: End, wall: F64, earlier: [Tube
   claim every other: Tube { result.is_cut_to_fit(other) == earlier.has(other) }
 
   // The seam is square to the tube and faces neither left nor right, which leaves two choices.
-  var seam = layout.cylinder(tube).axis.cross(leftward)
+  var seam = layout.center_line(tube).axis.cross(leftward)
   faces_away = if tube.seam == :top { seam.z < 0.0 } else { seam.x > 0.0 }
   if faces_away { seam = -seam }
   seam = seam / cylinder.length_of(seam)
@@ -93,7 +89,7 @@ pub fn Joint.new(layout: Layout, tube: Tube, end: End, wall: F64, earlier: [Tube
     body,
     wall,
     seam,
-    quarter_turn: seam.cross(body.axis),
+    quarter_turn: seam.cross(body.line.axis),
     obstacles: earlier.map(other => Obstacle.new(layout, other, host)),
     oval_half: Obstacle.oval_half(layout, host),
   }
@@ -160,7 +156,7 @@ pub fn Joint.contacts(self, bearings: [Bearing]) -> List<Contact> {
 // No part of the rim may be level with the host's oval half. Its outside reaches the lowest.
 fn Joint.check_host_is_round(self, bearing: Bearing, setback: F64) {
   some(oval) = @oval_half else return
-  rim = @body.at(setback) + @in_space(@body.section.place(bearing))
+  rim = @body.line.at(setback) + @in_space(@body.section.place(bearing))
   if oval.includes(rim) { fail OvalHost { tube: @tube, host: @host } }
 }
 
@@ -178,15 +174,15 @@ fn View.place(self, own: Vec2<F64>) -> Vec2<F64> { @center + @arrow(own) }
 // each millimeter.
 fn Joint.setbacks(self, obstacle: Obstacle, bearings: [Bearing]) -> List<F64?> {
   solid = obstacle.solid
-  normal = solid.as_if_round(@body.axis).cross(solid.axis)
+  normal = solid.as_if_round(@body.line.axis).cross(solid.line.axis)
   slope = cylinder.length_of(normal)
   if slope < rounding { return List.filled(bearings.size, none) }
 
   // Measuring along a scaled axis comes to the same as scaling what's measured.
   y_axis = solid.as_if_round(normal / slope)
-  x_axis = solid.as_if_round(solid.axis.cross(normal / slope))
-  circle_radius = solid.section.half_wide
-  offset = @body.start - solid.start
+  x_axis = solid.as_if_round(solid.line.axis.cross(normal / slope))
+  circle_radius = solid.radius_as_if_round()
+  offset = @body.line.start - solid.line.start
   view = View {
     center: vec2(offset.dot(x_axis), offset.dot(y_axis)),
     seam: vec2(@seam.dot(x_axis), @seam.dot(y_axis)),
@@ -205,8 +201,8 @@ fn Joint.setbacks(self, obstacle: Obstacle, bearings: [Bearing]) -> List<F64?> {
     setback = (half_chords[at] - view.place(rim[at]).x) / slope
 
     // The circle stands for an endless tube, and the line is endless too.
-    landing = @body.at(setback) + @in_space(rim[at])
-    if obstacle.includes(landing) and setback <= @body.length { setback } else { none }
+    landing = @body.line.at(setback) + @in_space(rim[at])
+    if obstacle.includes(landing) and setback <= @body.line.length { setback } else { none }
   })
 }
 

@@ -1,13 +1,20 @@
 // Solves the frame's geometry: where each tube's center line starts and finishes.
 import vectors { vec3 }
-import ./cylinder { Cylinder, Vector, leftward, rounding }
-import ./frame { Frame, Rear, Upright }
+import ./cylinder { Cylinder, Host, Line, Vector, leftward, rounding }
+import ./frame { Frame, Oval, Rear, Upright }
 import ./libm
-import ./parts { End, Tube, host_of }
+import ./parts { End, PerEnd, Tube, host_of, per_end }
 import ./section { Section }
 
-// Each cylinder is a whole tube, round at its diameter. An oval takes the place of half of one.
-pub type Layout { cylinders: Map<Tube, Cylinder>, ovals: Map<(Tube, End), Section> }
+// A tube in its place. Each half has the oval at its end, or else is round at this radius.
+data Placed { line: Line, radius: F64, ovals: PerEnd<Oval?> }
+
+fn Placed.section(self, end: End) -> Section {
+  some(oval) = @ovals.at(end) else return Section.round(@radius)
+  Section { half_tall: F64(oval.tall) / 2.0, half_wide: F64(oval.wide) / 2.0 }
+}
+
+pub type Layout { tubes: Map<Tube, Placed> }
 
 pub type BadGeometry = no_length(Tube) | tubes_cross | too_wide(Tube, Tube) | collision(Tube, Tube)
 
@@ -23,7 +30,7 @@ BadGeometry is Shown {
 }
 
 pub fn Layout.of(frame: Frame) -> Layout {
-  var layout = Layout { cylinders: Map(), ovals: Map() }
+  var layout = Layout { tubes: Map() }
   layout.place_main_triangle(frame)
   if frame.rear is some(rear) { layout.place_stays(frame, rear) }
 
@@ -37,24 +44,34 @@ pub fn Layout.of(frame: Frame) -> Layout {
   layout
 }
 
-pub fn Layout.cylinder(self, tube: Tube) -> Cylinder {
-  @cylinders.get(tube) else panic("only the frame's own tubes are asked for")
+fn Layout.placed(self, tube: Tube) -> Placed {
+  @tubes.get(tube) else panic("only the frame's own tubes are asked for")
 }
+
+pub fn Layout.center_line(self, tube: Tube) -> Line { @placed(tube).line }
 
 // The half of the tube that's nearer this end, in its own shape. It starts from that end.
 pub fn Layout.half(self, tube: Tube, end: End) -> Cylinder {
-  round = @cylinder(tube).seen_from(end).first_half()
-  Cylinder { ..round, section: @ovals.get((tube, end)) else round.section }
+  placed = @placed(tube)
+  Cylinder { line: placed.line.seen_from(end).first_half(), section: placed.section(end) }
 }
 
-pub fn Layout.is_oval(self, tube: Tube, end: End) -> Bool { @ovals.has((tube, end)) }
+// An oval counts even if it's a circle.
+pub fn Layout.is_oval(self, tube: Tube, end: End) -> Bool {
+  @placed(tube).ovals.at(end) is not none
+}
+
+pub fn Layout.as_host(self, tube: Tube) -> Host {
+  placed = @placed(tube)
+  Host { line: placed.line, radius: placed.radius }
+}
 
 // Each end has to lie within its host's sides, or part of its rim would have nothing to be brazed
 // to.
 fn Layout.check_width(self, tube: Tube, end: End) {
   host = host_of(tube, end) else return
-  host_tube = @cylinder(host)
-  if @half(tube, end).reach_across(host_tube) > host_tube.section.half_wide + rounding {
+  round_host = @as_host(host)
+  if @half(tube, end).reach_across(round_host) > round_host.radius + rounding {
     fail BadGeometry.too_wide(tube, host)
   }
 }
@@ -67,10 +84,10 @@ fn Layout.check_clearance(self, tube: Tube, end: End) {
   // joint clear of it, so no cut ever reaches a step or has to fit one.
   rest = @half(tube, end.other())
   if rest.section != own[0].section {
-    own.push(Cylinder { ..rest, start: rest.at(rest.length), length: 0.0 })
+    own.push(Cylinder { ..rest, line: rest.line.starting_at(rest.line.length) })
   }
 
-  for other, _ in @cylinders {
+  for other, _ in @tubes {
     may_touch = other == tube or tube.meets(end, other) or other.ends_on(tube)
     if may_touch { continue }
 
@@ -85,7 +102,7 @@ fn Layout.check_clearance(self, tube: Tube, end: End) {
 fn Layout.solid(self, tube: Tube, end: End) -> Cylinder {
   half = @half(tube, end)
   if @is_oval(tube, end) and host_of(tube, end) is some(host) {
-    half.run_on_to_tip(@cylinder(host))
+    half.run_on_to_tip(@as_host(host))
   } else {
     half
   }
@@ -147,15 +164,13 @@ fn Layout.place(
   finish: Vector,
   gap: F64 = 0.0,
 ) {
-  section = Section.round(F64(frame.tubing(tube).diameter) / 2.0)
-  line = Cylinder.between(start, finish, section) else fail BadGeometry.no_length(tube)
+  line = Line.between(start, finish) else fail BadGeometry.no_length(tube)
   if gap >= line.length { fail BadGeometry.no_length(tube) }
-  @cylinders[tube] = Cylinder { ..line, start: line.at(gap), length: line.length - gap }
-  for end in End.all {
-    some(oval) = frame.tubing(tube).oval_at(tube.side_of(end)) else continue
-    @ovals[(tube, end)] = Section {
-      half_tall: F64(oval.tall) / 2.0,
-      half_wide: F64(oval.wide) / 2.0,
-    }
+
+  tubing = frame.tubing(tube)
+  @tubes[tube] = Placed {
+    line: line.starting_at(gap),
+    radius: F64(tubing.diameter) / 2.0,
+    ovals: per_end(end => tubing.oval_at(tube.side_of(end))),
   }
 }

@@ -4,7 +4,7 @@ import ./samples { rear_of }
 
 fn center_lengths(frame: Frame) -> List<Mm> {
   layout = Layout.of(frame)
-  frame.tubes().map(tube => mm.nearest(layout.cylinder(tube).length))
+  frame.tubes().map(tube => mm.nearest(layout.center_line(tube).length))
 }
 
 test "the square frame has the lengths worked out by hand" {

@@ -18,6 +18,20 @@ pub fn End.other(self) -> End {
   if self == :start { :finish } else { :start }
 }
 
+// Something that each of a tube's two ends has.
+pub data PerEnd<T> { start: T, finish: T }
+
+pub fn per_end<T, E>(value_at: fn(End) -> T fails E) -> PerEnd<T> {
+  PerEnd { start: value_at(:start), finish: value_at(:finish) }
+}
+
+pub fn PerEnd.at(self, end: End) -> read T {
+  match end {
+    :start => @start
+    :finish => @finish
+  }
+}
+
 // The shell is the bottom bracket's. Both of a tube's templates have their seams on its `seam`
 // side.
 pub table Tube    | start: Side | finish: Side | seam: Side {

@@ -163,7 +163,7 @@ fn mitered(frame: Frame, layout: Layout, tube: Tube) -> Piece {
   start = miter(frame, layout, tube, :start)
   finish = miter(frame, layout, tube, :finish)
   setbacks = (start?.setback else 0.0) + (finish?.setback else 0.0)
-  between_base_lines = mm.nearest(layout.cylinder(tube).length - setbacks)
+  between_base_lines = mm.nearest(layout.center_line(tube).length - setbacks)
   Piece { tube, tubing: frame.tubing(tube), start, finish, between_base_lines }
 }
 
