@@ -28,23 +28,26 @@ OvalHost is Shown {
 data Obstacle { tube: Tube, solid: Cylinder, plane_point: Vector, plane_normal: Vector }
 
 fn Obstacle.new(layout: Layout, tube: Tube, host: Tube) -> Obstacle {
-  host_line = layout.center_line(host)
   if tube == host {
-    solid = layout.as_host(host).cylinder()
-    return Obstacle { tube, solid, plane_point: host_line.start, plane_normal: host_line.axis }
+    return Obstacle.square_ended(host, layout.as_host(host).cylinder())
   }
 
   // Another tube on the host begins at a plane through the host's center line. A tall oval's flat
   // end could fall short of the host on one side, and come out through the other.
   solid = layout.half(tube, if host_of(tube, :start) == host { :start } else { :finish })
+  host_line = layout.center_line(host)
   away = host_line.axis.cross(solid.line.axis.cross(host_line.axis))
   Obstacle { tube, solid, plane_point: host_line.start, plane_normal: away }
+}
+
+fn Obstacle.square_ended(tube: Tube, solid: Cylinder) -> Obstacle {
+  Obstacle { tube, solid, plane_point: solid.line.start, plane_normal: solid.line.axis }
 }
 
 // The only end of a host that can be oval is the seat tube's bottom, which is its start.
 fn Obstacle.oval_half(layout: Layout, host: Tube) -> Obstacle? {
   if not layout.is_oval(host, :start) { return none }
-  Obstacle { ..Obstacle.new(layout, host, host), solid: layout.half(host, :start) }
+  Obstacle.square_ended(host, layout.half(host, :start))
 }
 
 // Whether a place on the endless tube is really on the obstacle.
@@ -113,6 +116,7 @@ spec fn clears(contacts: [Contact], hits: [F64?]) -> Bool {
 }
 
 // Returns the first thing that the wall touches at each bearing, as the tube slides into the joint.
+// The whole rim has to land on a round part of the host.
 pub fn Joint.contacts(self, bearings: [Bearing]) -> List<Contact> {
   claim if succeeds {
     every contact in result { @is_cut_to_fit(contact.against) }
@@ -127,37 +131,53 @@ pub fn Joint.contacts(self, bearings: [Bearing]) -> List<Contact> {
     every Joint.setbacks returned hits { clears(result, hits) }
   }
 
+  landing = @land(bearings)
+  if @touches_oval_half(bearings, landing) { fail OvalHost { tube: @tube, host: @host } }
+  if landing.on_host.any(hit => hit is none) { fail Overhang { tube: @tube, host: @host } }
+  landing.contacts
+}
+
+// What the wall touches first at each bearing, and the setback where it would touch the host alone.
+// That's none where it misses the host.
+data Landing { contacts: List<Contact>, on_host: List<F64?> }
+
+fn Joint.land(self, bearings: [Bearing]) -> Landing {
   var contacts = List.filled(bearings.size, Contact { setback: -F64.infinity(), against: @host })
+  var on_host = List<F64?>()
   for obstacle in @obstacles {
-    against = obstacle.tube
-    for at, hit in @setbacks(obstacle, bearings) {
-      if hit is some(setback) {
-        if against == @host { @check_host_is_round(bearings[at], setback) }
-        if setback > contacts[at].setback { contacts[at] = Contact { setback, against } }
-      } else if against == @host {
-        fail Overhang { tube: @tube, host: @host }
+    hits = @setbacks(obstacle, bearings)
+    for at, hit in hits {
+      if hit is some(setback) and setback > contacts[at].setback {
+        contacts[at] = Contact { setback, against: obstacle.tube }
       }
     }
+
+    if obstacle.tube == @host { on_host = hits }
+  }
+
+  Landing { contacts, on_host }
+}
+
+// A host has to be round where it's met. So no part of the rim may be level with its oval half, and
+// that half may not be in the tube's way.
+fn Joint.touches_oval_half(self, bearings: [Bearing], landing: Landing) -> Bool {
+  some(oval) = @oval_half else return false
+  for at, hit in landing.on_host {
+    // If the rim runs off the host before it comes level with the oval, that's the fault to report.
+    setback = hit else return false
+
+    // The outside of the wall reaches the lowest.
+    rim = @body.line.at(setback) + @in_space(@body.section.place(bearings[at]))
+    if oval.includes(rim) { return true }
   }
 
   // An oval that's larger than the rest of the host can be in the way of a tube that lands above
   // it.
-  if @oval_half is some(oval) {
-    for at, hit in @setbacks(oval, bearings) {
-      if hit is some(setback) and setback > contacts[at].setback {
-        fail OvalHost { tube: @tube, host: @host }
-      }
-    }
+  for at, hit in @setbacks(oval, bearings) {
+    if hit is some(setback) and setback > landing.contacts[at].setback { return true }
   }
 
-  contacts
-}
-
-// No part of the rim may be level with the host's oval half. Its outside reaches the lowest.
-fn Joint.check_host_is_round(self, bearing: Bearing, setback: F64) {
-  some(oval) = @oval_half else return
-  rim = @body.line.at(setback) + @in_space(@body.section.place(bearing))
-  if oval.includes(rim) { fail OvalHost { tube: @tube, host: @host } }
+  false
 }
 
 // How the tube's cross section looks in an obstacle's: where its center is, and where its axes

@@ -110,3 +110,14 @@ test "a rim has to stay above the oval half of its host, even if that oval is a 
     }
   }
 }
+
+test "a rim that's both above its host's top and level with its oval half is an overhang" {
+  // The rim runs from 205 up to 565. The seat tube's middle is at 210, and its top at 420.
+  var frame = samples.square()
+  frame.seat_tube.tubing.ovals = [Oval { at: :bottom, tall: 24, wide: 33 }]
+  frame.top_tube.tubing.ovals = [Oval { at: :rear, tall: 360, wide: 20 }]
+  expect quarter_contacts(frame, :top_tube, :start, [:seat_tube]) fails Overhang {
+    tube: :top_tube,
+    host: :seat_tube,
+  }
+}
