@@ -1,9 +1,10 @@
 // Generated frames that a builder might really make, with any stock, ovals and paper, compared with
 // the model.
 import ./faults
-import ./frame { Butt, Frame, Paper, Stock, Tubing }
+import ./frame { Butt, Frame, Stock, Tubing }
 import ./mm { Mm }
 import ./model
+import ./paper { Paper }
 import ./parts { Tube }
 import ./plan { pieces }
 import ./printouts { cut_list_or_refusal }

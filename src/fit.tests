@@ -1,7 +1,8 @@
 // Frames that were chosen to be hard to trace, compared with the model.
-import ./frame { Oval, Paper, Tolerance, Tubing }
+import ./frame { Oval, Tolerance, Tubing }
 import ./mm { Mm }
 import ./model
+import ./paper { Paper }
 import ./parts { Tube }
 import ./plan { pieces }
 import ./samples { rear_of }

@@ -1,15 +1,13 @@
 // What the builder enters. README.md describes each field.
 import json { Json }
 import ./mm { Distance, Length, Mm }
+import ./paper { Paper }
 import ./parts { End, Side, Tube, host_of }
 
 // A template's coordinates are in thousandths, so it couldn't keep to much less than this.
 pub type Tolerance = Mm where 0.005 <= it <= 10_000
 pub type Diameter = Mm where 1 <= it <= 500
 pub type Degrees = F64 where 0.0 < it < 180.0, "must be between 0 and 180 degrees"
-
-// The thickness of the sheet that the templates are printed on.
-pub type Paper = Mm where 0 <= it <= 2
 
 // A thickened end, named by the end of the finished tube that it will be.
 pub data Butt { at: Side, length: Length, wall: Length }

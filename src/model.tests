@@ -408,7 +408,7 @@ data Measured { extent: Extent, marks: Map<Side, F64> }
 fn Half.expect_miter_fits(self, frame: Frame, miter: Miter) -> Measured {
   outline = miter.template.points
   base = @length() - miter.setback
-  expect (F64(miter.template.circumference) - @circumference()).abs() <= 0.001
+  expect (F64(miter.template.width) - @circumference()).abs() <= 0.001
   @expect_outline_fits(outline, base, F64(frame.tolerance))
 
   extent = @extent(outline.map(point => F64(point.around)))

@@ -1,9 +1,35 @@
-// The owner's own plans for paper of several thicknesses. Their tolerance is so loose that only the
-// marks are printed.
-import ./frame { Frame, Paper }
+import vectors { vec2 }
+import ./frame { Frame }
 import ./printouts { report_of }
 import ./samples { rear_of }
 
+type Millimeters = Int where 1 <= it <= 500
+type Degrees = Int where 0 <= it < 360
+type Tenths = Int where 0 <= it <= 20
+
+test "a sheet's allowance is the extra distance that a walk along its middle finds" (
+  tall: Millimeters,
+  wide: Millimeters,
+  degrees: Degrees,
+  tenths: Tenths,
+) {
+  oval = Section { half_tall: F64(tall) / 2.0, half_wide: F64(wide) / 2.0 }
+  thickness = F64(tenths) / 10.0
+  var bearing = vec2(1.0, 0.0), here = vec2(oval.half_tall + thickness / 2.0, 0.0), walked = 0.0
+  for step in 1..=100_000 {
+    angle = F64(degrees).to_radians() * F64(step) / 100_000.0
+    under = vec2(oval.half_tall * angle.cos(), oval.half_wide * angle.sin())
+    bearing = vec2(under.x / F64(tall * tall), under.y / F64(wide * wide)).normalize_or_zero()
+    next = under + bearing * (thickness / 2.0)
+    walked += (next - here).length()
+    here = next
+  }
+
+  extra = walked - oval.distances_around([bearing])[0]
+  expect (allowances([bearing], mm.nearest(thickness))[0] - extra).abs() < 0.0002
+}
+
+// This is the frame in the owner's own plans for paper of several thicknesses.
 fn with_raised_down_tube(paper: Paper) -> Frame {
   var road = samples.owners_road()
   road.paper = paper

@@ -45,15 +45,7 @@ pub fn Section.distances_around(self, bearings: [Bearing]) -> List<F64> {
   })
 }
 
-// Returns how much farther it is to each bearing along a sheet that's wrapped round the outline.
-// The sheet's middle is half its thickness outside, so on any shape it gains that much for each
-// radian that it turns. On an oval, most of that is at the two sharp bends.
-pub fn sheet_allowances(bearings: [Bearing], thickness: F64) -> List<F64> {
-  if thickness == 0.0 { return List.filled(bearings.size, 0.0) }  // This saves a call to C.
-  angles_from_seam(bearings).map(angle => angle * thickness / 2.0)
-}
-
-fn angles_from_seam(bearings: [Bearing]) -> List<F64> {
+pub fn angles_from_seam(bearings: [Bearing]) -> List<F64> {
   libm.angles(bearings).map(angle => angle.floor_mod(tau))
 }
 

@@ -1,6 +1,5 @@
 type Millimeters = Int where 1 <= it <= 500
 type Degrees = Int where 0 <= it < 360
-type Tenths = Int where 0 <= it <= 20
 
 fn oval(tall: Int, wide: Int) -> Section {
   Section { half_tall: F64(tall) / 2.0, half_wide: F64(wide) / 2.0 }
@@ -40,25 +39,4 @@ test "a bearing's place, reach and distance around are those that a walk along t
   expect (section.place(bearing) - here).length() < 1e-9
   expect (section.reach(bearing) - here.dot(bearing)).abs() < 1e-9
   expect (section.distances_around([bearing])[0] - walked).abs() < 0.00002
-}
-
-test "a sheet's allowance is the extra distance that a walk along its middle finds" (
-  tall: Millimeters,
-  wide: Millimeters,
-  degrees: Degrees,
-  tenths: Tenths,
-) {
-  (section, thickness) = (oval(tall, wide), F64(tenths) / 10.0)
-  var bearing = vec2(1.0, 0.0), here = vec2(section.half_tall + thickness / 2.0, 0.0), walked = 0.0
-  for step in 1..=100_000 {
-    angle = F64(degrees).to_radians() * F64(step) / 100_000.0
-    under = vec2(section.half_tall * angle.cos(), section.half_wide * angle.sin())
-    bearing = vec2(under.x / F64(tall * tall), under.y / F64(wide * wide)).normalize_or_zero()
-    next = under + bearing * (thickness / 2.0)
-    walked += (next - here).length()
-    here = next
-  }
-
-  extra = walked - section.distances_around([bearing])[0]
-  expect (sheet_allowances([bearing], thickness)[0] - extra).abs() < 0.0002
 }

@@ -54,7 +54,7 @@ fn width_warning(piece: Piece, end: End) -> Html? {
       and cut.template.points.last() is some(edge)
       and edge.around > 182)
 
-  width = try piece.miter(end)?.template.circumference
+  width = try piece.miter(end)?.template.width
   if width <= widest_for_a4 { return none }
 
   fault = "{report.end_name(piece, end)} is {width} mm wide, which is too wide for upright A4."
@@ -78,7 +78,7 @@ fn section(piece: Piece) -> Html {
 // A unit is a millimeter, and the base line is at y = 0. SVG's y runs down the page, so each height
 // is negated.
 fn drawing(title: Str, template: Template, depth: Mm) -> Html {
-  right = template.circumference
+  right = template.width
   (width, height) = (right + margin * 2, depth + skirt + margin * 2)
   curve = template.points.map(point => "{point.around},{-point.height}").join(" ")
   marks = template.points.filter_map(point => mark(point, right))
@@ -94,9 +94,9 @@ fn drawing(title: Str, template: Template, depth: Mm) -> Html {
 
 // A line from the cut down into the skirt. The seam's second mark is the paper's edge, and has no
 // room for a label.
-fn mark(point: Point, circumference: Mm) -> Html? {
+fn mark(point: Point, right: Mm) -> Html? {
   side = try point.mark
-  if point.around == circumference { return none }
+  if point.around == right { return none }
   """
     <line x1="{point.around}" y1="{-point.height}" x2="{point.around}" y2="12"/>
     <text x="{point.around + 1}" y="6">{side.name}</text>

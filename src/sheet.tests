@@ -1,4 +1,5 @@
-import ./frame { Frame, Oval, Paper, Tubing }
+import ./frame { Frame, Oval, Tubing }
+import ./paper { Paper }
 import ./parts { Side }
 import ./printouts { page_of }
 import ./samples { rear_of }

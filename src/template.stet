@@ -11,10 +11,11 @@ pub type Coordinate = Mm where 0 <= it <= 100_000
 // end of the tube.
 pub data Point { around: Coordinate, height: Coordinate, mark: Side? = none }
 
-pub type Template { pub readonly circumference: Coordinate, pub readonly points: List<Point> }
+// Its width is the flat sheet's, from the seam all the way round to the seam.
+pub type Template { pub readonly width: Coordinate, pub readonly points: List<Point> }
   claim @points.size >= 2
   // It goes once round the tube, and never turns back.
-  claim @points[0].around == 0 and @points[@points.size - 1].around == @circumference
+  claim @points[0].around == 0 and @points[@points.size - 1].around == @width
   claim is_left_to_right(@points)
   // It closes exactly on its starting height.
   claim @points[@points.size - 1].height == @points[0].height
@@ -26,11 +27,11 @@ pub spec fn is_left_to_right(points: [Point]) -> Bool {
 }
 
 // The survey starts at the seam, and goes round without coming back to it.
-pub fn Template.through(survey: [Point], circumference: Coordinate, slack: Coordinate) -> Template {
+pub fn Template.through(survey: [Point], width: Coordinate, slack: Coordinate) -> Template {
   require survey.size > 0, survey[0].around == 0
   require every i in 1..survey.size { survey[i - 1].around <= survey[i].around }
-  require survey[survey.size - 1].around <= circumference
-  claim result.circumference == circumference
+  require survey[survey.size - 1].around <= width
+  claim result.width == width
   claim result.follows(survey, slack)
   claim every point in result.points {
     any surveyed in survey { surveyed.height == point.height }
@@ -41,8 +42,8 @@ pub fn Template.through(survey: [Point], circumference: Coordinate, slack: Coord
   }
 
   // The seam's height isn't worked out a second time, so rounding can't leave a step there.
-  closed = survey + [Point { ..survey[0], around: circumference }]
-  Template { circumference, points: outline(closed, slack) }
+  closed = survey + [Point { ..survey[0], around: width }]
+  Template { width, points: outline(closed, slack) }
 }
 
 // Whether neither the outline nor the survey is ever more than `slack` from the other.
@@ -50,7 +51,7 @@ pub spec fn Template.follows(self, survey: [Point], slack: Coordinate) -> Bool {
   opaque
   survey.size > 0
     and (every point in survey { passes_near(@points, point, slack) })
-    and stays_near(@points, survey + [Point { ..survey[0], around: @circumference }], slack)
+    and stays_near(@points, survey + [Point { ..survey[0], around: @width }], slack)
 }
 
 spec fn passes_near(outline: [Point], point: Point, slack: Coordinate) -> Bool {

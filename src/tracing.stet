@@ -6,12 +6,12 @@
 //
 // The survey is of the bare tube, so the paper can't change a length or a refusal. Its points are
 // then spread out along the sheet, and wrapping that round the tube only brings them closer again.
-import math { pi }
 import vectors { Vec2, vec2 }
-import ./frame { Paper, Tolerance }
+import ./frame { Tolerance }
 import ./joint { Contact, Joint }
 import ./libm
 import ./mm { Mm }
+import ./paper { Paper, allowances, width_to_wrap }
 import ./parts { Side, Tube }
 import ./section { Bearing }
 import ./template { Coordinate, Point, Template }
@@ -62,9 +62,9 @@ pub fn trace(joint: Joint, tolerance: Tolerance, paper: Paper) -> Miter {
   samples = survey(joint, min(F64(tolerance) / 4.0, widest_spacing))
   setback = deepest_setback(samples)
 
-  allowances = section.sheet_allowances(samples.map(sample => sample.bearing), F64(paper))
+  extra = allowances(samples.map(sample => sample.bearing), paper)
   points = List.filled_by(samples.size, at => Point {
-    around: mm.nearest(samples[at].around + allowances[at]),
+    around: mm.nearest(samples[at].around + extra[at]),
     height: mm.nearest(setback - samples[at].contact.setback),
     mark: samples[at].mark,
   })
@@ -74,7 +74,7 @@ pub fn trace(joint: Joint, tolerance: Tolerance, paper: Paper) -> Miter {
   Miter {
     template: Template.through(
       points,
-      mm.nearest(joint.section().perimeter() + pi * F64(paper)),
+      mm.nearest(width_to_wrap(joint.section(), paper)),
       Mm(tolerance).div(2, :down),
     ),
     paper,

@@ -10,7 +10,7 @@ fn miter(frame: Frame, tube: Tube, end: End, earlier: [Tube]) -> Miter {
 
 test "a square joint has its marks at the quarters, and its base line where the cut is deepest" {
   cut = miter(samples.square(), :top_tube, :finish, [:head_tube])
-  expect cut.setback == 18.0 and cut.depth == 6.443 and cut.template.circumference == 89.85
+  expect cut.setback == 18.0 and cut.depth == 6.443 and cut.template.width == 89.85
   expect cut.template.points.filter(point => point.mark is not none) == [
     Point { around: 0, height: 0, mark: :top },
     Point { around: 22.462, height: 6.443, mark: :right },
@@ -58,7 +58,7 @@ test "an oval's paper is as wide as its perimeter, with the marks on its axes" {
   var frame = samples.square()
   frame.top_tube.tubing.ovals = [Oval { at: :front, tall: 30, wide: 18 }]
   cut = miter(frame, :top_tube, :finish, [:head_tube])
-  expect cut.setback == 18.0 and cut.depth == 2.133 and cut.template.circumference == 76.581
+  expect cut.setback == 18.0 and cut.depth == 2.133 and cut.template.width == 76.581
   expect cut.template.points.filter(point => point.mark is not none) == [
     Point { around: 0, height: 0, mark: :top },
     Point { around: 19.145, height: 2.133, mark: :right },
@@ -73,7 +73,7 @@ test "an oval's template is wider by pi times the paper, with the marks still at
   frame.top_tube.tubing.ovals = [Oval { at: :front, tall: 30, wide: 18 }]
   frame.paper = 1
   cut = miter(frame, :top_tube, :finish, [:head_tube])
-  expect cut.setback == 18.0 and cut.depth == 2.133 and cut.template.circumference == 79.723
+  expect cut.setback == 18.0 and cut.depth == 2.133 and cut.template.width == 79.723
   expect cut.template.points.filter(point => point.mark is not none) == [
     Point { around: 0, height: 0, mark: :top },
     Point { around: 19.931, height: 2.133, mark: :right },
