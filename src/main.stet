@@ -37,8 +37,9 @@ fn main() -> u8 {
   }
 
   claim before io.write_stdout(printed) {
-    last plan.pieces returned made
-      and (printed == report.text(made).bytes or printed == sheet.page(made).into_text().bytes)
+    last plan.pieces(planned) returned made
+      and (printed == report.text(made, planned.paper).bytes
+        or printed == sheet.page(made, planned.paper).into_text().bytes)
   }
 
   // A script can trust the exit code. These are README.md's numbers, so that a slip in one of the
@@ -67,7 +68,12 @@ fn main() -> u8 {
     return complain(if is_mistyped { bad_input } else { cannot_be_made }, "{e}")
   }
 
-  output = if options.html { sheet.page(pieces).into_text() } else { report.text(pieces) }
+  output = if options.html {
+    sheet.page(pieces, design.paper).into_text()
+  } else {
+    report.text(pieces, design.paper)
+  }
+
   io.write_stdout(output) catch e {
     return complain(output_lost, "the output is incomplete: {e}")
   }

@@ -35,8 +35,8 @@ UnfitStock is Shown {
   }
 }
 
-// Whether this end was traced against just the earlier tubes of its joint, with its own wall, to
-// the builder's tolerance and for his paper. Only an end that has no host is left square.
+// Whether this end was traced against just the earlier tubes of its joint, with its own wall, and
+// to the builder's tolerance. Only an end that has no host is left square.
 spec fn is_right_cut(cut: Miter?, frame: Frame, tube: Tube, end: End) -> Bool {
   opaque
   some(traced) = cut else return host_of(tube, end) is none
@@ -46,7 +46,6 @@ spec fn is_right_cut(cut: Miter?, frame: Frame, tube: Tube, end: End) -> Bool {
   })
     and (every other in traced.touches { assembly.is_before(frame.order, other, tube) })
     and traced.is_true_to_survey(frame.tolerance)
-    and traced.paper == frame.paper
     and identical(traced.joint.wall, F64(frame.tubing(tube).wall_at(tube.side_of(end))))
 }
 
@@ -139,6 +138,9 @@ pub fn pieces(frame: Frame) -> List<Piece> {
   claim if succeeds {
     every piece in result { keeps_its_only_oval(piece) }
   }
+
+  // Every template is drawn for the builder's paper.
+  claim before tracing.trace(_, _, thickness) { thickness == frame.paper }
 
   // The refusal names the tube that was traced last, and there's no safe way to cut that one.
   claim if fails UnfitStock(unfit) {

@@ -4,9 +4,9 @@ import ./plan
 import ./report
 import ./sheet
 
-pub fn report_of(design: Frame) -> Text { report.text(plan.pieces(design)) }
+pub fn report_of(design: Frame) -> Text { report.text(plan.pieces(design), design.paper) }
 
-pub fn page_of(design: Frame) -> Text { sheet.page(plan.pieces(design)).into_text() }
+pub fn page_of(design: Frame) -> Text { sheet.page(plan.pieces(design), design.paper).into_text() }
 
 pub fn cut_list_or_refusal(design: Frame) -> Text {
   printed = report_of(design) catch e { return "{e}" }

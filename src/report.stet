@@ -1,21 +1,22 @@
 // The plan as plain text: a cut list, and then each template's coordinates.
 import ./mm { Mm }
+import ./paper { Paper }
 import ./parts { End, Side, opposite }
 import ./plan { Piece }
 import ./template { Template }
 
-pub fn text(pieces: [Piece]) -> Text {
+pub fn text(pieces: [Piece], paper: Paper) -> Text {
   var report = "CUT LIST, in millimeters\n"
   for piece in pieces {
     report.add("\n{heading(piece)}\n")
     for (label, value) in instructions(piece) { report.add("  {label.pad_end(24)}{value}\n") }
   }
 
+  on_paper = if paper > 0 { ", on {size(paper)} paper" } else { "" }
   for piece in pieces {
     for end in End.all {
       some(miter) = piece.miter(end) else continue
-      paper = if miter.paper > 0 { ", on {size(miter.paper)} paper" } else { "" }
-      report.add("\nTEMPLATE for {end_name(piece, end)}{paper}\n{coordinates(miter.template)}")
+      report.add("\nTEMPLATE for {end_name(piece, end)}{on_paper}\n{coordinates(miter.template)}")
     }
   }
 

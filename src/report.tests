@@ -6,7 +6,7 @@ import ./template { Point }
 test "a tube's lengths and coordinates are printed as they were worked out" {
   var frame = samples.square()
   frame.tolerance = 20
-  expect text(plan.pieces(frame)[3..4]) == """
+  expect text(plan.pieces(frame)[3..4], frame.paper) == """
     CUT LIST, in millimeters
 
     down_tube, 31.8 diameter
@@ -64,7 +64,7 @@ test "each template's heading gives its paper, with no trailing zeros" {
   var frame = samples.road()
   (paper, written) = each((Mm(0.001), "0.001"), (0.25, "0.25"), (2, "2"))
   frame.paper = paper
-  headings = text(plan.pieces(frame)).lines().filter(line => line.starts_with("TEMPLATE"))
+  headings = text(plan.pieces(frame), paper).lines().filter(line => line.starts_with("TEMPLATE"))
   expect headings.size == 9 and headings.all(line => line.ends_with(" end, on {written} paper"))
 }
 
@@ -79,7 +79,7 @@ fn read_point(line: Str) -> Point {
 
 test "every tube and every template reads back from the report, under its own name" {
   pieces = plan.pieces(samples.road())
-  blocks = text(pieces).split_text("\n\n").list()
+  blocks = text(pieces, paper: 0).split_text("\n\n").list()
   var templates = 0
   for at, piece in pieces {
     lines = blocks[1 + at].lines()

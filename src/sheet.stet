@@ -1,6 +1,7 @@
 // The plan as a page to print: the cut list, and each template at full size.
 import markup
 import ./mm { Mm }
+import ./paper { Paper }
 import ./parts { End }
 import ./plan { Piece }
 import ./report
@@ -18,13 +19,7 @@ const margin: Mm = 2
 // Upright A4 has 186 between the page's margins, and that has to hold the drawing's margins too.
 const widest_for_a4: Mm = 182
 
-const about_ovals: Html = """
-   On an oval end, set the marks on the oval's axes: the left and right marks across
-  its width, and the other two across its height.
-  """
-
-pub fn page(pieces: [Piece]) -> Html {
-  ovals: Html = if pieces.all(piece => piece.tubing.ovals.is_empty()) { "" } else { about_ovals }
+pub fn page(pieces: [Piece], paper: Paper) -> Html {
   warnings = pieces.flat_map(piece => End.all.filter_map(end => width_warning(piece, end)))
   sections = pieces.map(piece => section(piece))
   """
@@ -35,20 +30,31 @@ pub fn page(pieces: [Piece]) -> Html {
     <h1>Tube cutting templates</h1>
     <p>Print at 100%, and check that the bar below is 100 mm long. Cut each template out, and wrap it
     printed side out with the curve toward the end of the tube. Keep a tube's two seams in line, and
-    file straight through the wall. Lengths are in millimeters.{ovals}{about_paper(pieces)}</p>
+    file straight through the wall. Lengths are in millimeters.{remarks(pieces, paper)}</p>
     <div class="scale"></div>
     {warnings}{sections}
     """
 }
 
-// All of a plan's templates are for the same paper.
-fn about_paper(pieces: [Piece]) -> Html {
-  papers = pieces.filter_map(piece => piece.start?.paper else piece.finish?.paper)
-  paper = papers.first_where(thickness => thickness > 0) else return ""
-  " These templates are drawn for paper that is {report.size(paper)} mm thick."
+const about_ovals: Html = """
+  On an oval end, set the marks on the oval's axes: the left and right marks across
+  its width, and the other two across its height.
+  """
+
+// The sentences that only some plans add to the opening paragraph. Each has a space before it, to
+// part it from the one that it follows.
+fn remarks(pieces: [Piece], paper: Paper) -> List<Html> {
+  var sentences = List<Html>()
+  if pieces.any(piece => not piece.tubing.ovals.is_empty()) { sentences.push(" {about_ovals}") }
+  if paper > 0 {
+    sentences.push(" These templates are drawn for paper that is {report.size(paper)} mm thick.")
+  }
+
+  sentences
 }
 
 fn width_warning(piece: Piece, end: End) -> Html? {
+  // This is README.md's number, so that a slip in widest_for_a4 doesn't change the claim too.
   claim (result is not none)
     == (piece.miter(end) is some(cut)
       and cut.template.points.last() is some(edge)

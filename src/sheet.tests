@@ -8,7 +8,7 @@ import ./samples { rear_of }
 test "a template is drawn at full size, with the tube's end at the top" {
   var frame = samples.square()
   frame.tolerance = 20
-  drawn = page(plan.pieces(frame)[3..4]).into_text()
+  drawn = page(plan.pieces(frame)[3..4], frame.paper).into_text()
   expect drawn.contains("""
     <svg width="103.903mm" height="41.039mm" viewBox="-2.000 -19.039 103.903 41.039">
     <polygon points="0,20.000 0.000,0.000 24.976,-9.800 49.951,-17.039 74.927,-9.800 99.903,0.000 99.903,20.000"/>
@@ -22,7 +22,7 @@ test "a template is drawn at full size, with the tube's end at the top" {
 }
 
 test "the bar for checking the printer is as long as the page says, borders and all" {
-  drawn = page([]).into_text()
+  drawn = page([], paper: 0).into_text()
   expect drawn.contains("the bar below is 100 mm long") and drawn.contains(`<div class="scale">`)
   expect drawn.contains(".scale \{ box-sizing: border-box; width: 100mm;")
 }
@@ -31,7 +31,7 @@ test "each tube's section has its whole cut list, and its own templates with eve
   var road = samples.road()
   road.paper = each(Mm(0), 0.3)
   pieces = plan.pieces(road)
-  drawn = page(pieces).into_text()
+  drawn = page(pieces, road.paper).into_text()
   sections = drawn.split_text("<section>").list()
   expect sections.size == 1 + 9
   for at, piece in pieces {
@@ -161,8 +161,8 @@ test "the page warns of just the templates over 182 wide, in order, before the f
   if is_down_tube_last { design.order.sort_by(tube => tube == :down_tube) }
 
   pieces = plan.pieces(design)
-  drawn = page(pieces).into_text()
-  due = warnings_due(report.text(pieces))
+  drawn = page(pieces, paper).into_text()
+  due = warnings_due(report.text(pieces, paper))
   expect warnings_in(drawn) == due
   expect warnings_in(drawn.cut_text("<section>").0) == due
 }

@@ -18,7 +18,6 @@ import ./template { Coordinate, Point, Template }
 
 pub data Miter {
   template: Template,
-  paper: Paper,       // What the template is drawn for.
   setback: F64,       // From the middle of the joint to the base line, where the cut is deepest.
   depth: Coordinate,  // From the base line to the tube's tip.
   touches: List<Tube>,
@@ -52,12 +51,16 @@ spec fn are_on(samples: [Sample], joint: Joint) -> Bool {
 }
 
 pub fn trace(joint: Joint, tolerance: Tolerance, paper: Paper) -> Miter {
-  claim if succeeds { identical(result.joint, joint) and result.paper == paper }
+  claim if succeeds { identical(result.joint, joint) }
   claim if succeeds { result.is_true_to_survey(tolerance) }
   claim before Joint.contacts(probed, _) { identical(probed, joint) }
   claim if succeeds {
     every tube in result.touches { joint.is_cut_to_fit(tube) }
   }
+
+  // The template is drawn for this paper, and no other.
+  claim before allowances(_, thickness) { thickness == paper }
+  claim before width_to_wrap(_, thickness) { thickness == paper }
 
   samples = survey(joint, min(F64(tolerance) / 4.0, widest_spacing))
   setback = deepest_setback(samples)
@@ -77,7 +80,6 @@ pub fn trace(joint: Joint, tolerance: Tolerance, paper: Paper) -> Miter {
       mm.nearest(width_to_wrap(joint.section(), paper)),
       Mm(tolerance).div(2, :down),
     ),
-    paper,
     setback,
     depth: tip.height,
     touches: Tube.all.filter(tube => touched.has(tube)),
