@@ -1,5 +1,6 @@
 // Reads each refusal for too little butt back from its message, and compares it with the cut.
 import ./mm { Mm }
+import ./parts { PerEnd, per_end }
 import ./plan { UnfitStock }
 import ./stock { Blank, Shape, Span }
 
@@ -20,24 +21,19 @@ fn stated_butt_left(message: Str) -> Mm {
 
 // The cuts are about as deep as the butts are long, so they often end at a butt's edge or past it.
 test "a refusal for too little butt says where the cut really ends, and that's too far" (
-  depths: [Millimeters; 2],
-  butts: [Millimeters?; 2],
+  depth: PerEnd<Millimeters>,
+  butt: PerEnd<Millimeters?>,
   spare: Millimeters,
   min_butt: Millimeters,
 ) {
-  shape = Shape { start_depth: Mm(depths[0]), whole_middle: 500, finish_depth: Mm(depths[1]) }
+  shape = Shape { depth: per_end(end => Span(depth.at(end))), between_base_lines: 500 }
   blank = Blank {
-    length: Mm(depths[0] + 500 + depths[1] + spare),
-    start_butt: butts[0].map(length => Span(length)),
-    finish_butt: butts[1].map(length => Span(length)),
+    length: Mm(depth.start + 500 + depth.finish + spare),
+    butt: per_end(end => butt.at(end).map(length => Span(length))),
   }
 
   // Butts that are each 100 longer put the tube in the same place, and are never too short.
-  longer = Blank {
-    ..blank,
-    start_butt: blank.start_butt.map(length => Span(length + 100)),
-    finish_butt: blank.finish_butt.map(length => Span(length + 100)),
-  }
+  longer = Blank { ..blank, butt: per_end(end => butt.at(end).map(length => Span(length + 100))) }
 
   placed = stock.trim(longer, shape, 0)
   _ = stock.trim(blank, shape, Mm(min_butt)) catch reason {
@@ -46,9 +42,9 @@ test "a refusal for too little butt says where the cut really ends, and that's t
     expect left < Mm(min_butt)
     expect left + 100
       == if message.contains("rear butt") {
-        placed.start_butt_left
+        placed.butt_left.start
       } else {
-        placed.finish_butt_left
+        placed.butt_left.finish
       }
   }
 }

@@ -63,7 +63,7 @@ test "a tall oval doesn't come out through the far side of its host" {
   rear.seatstays.below_seat_tube_top = 55
 
   made = pieces(frame)
-  expect made[8].start?.touches == [Tube.seat_tube]
+  expect made[8].miter.start?.touches == [Tube.seat_tube]
   model.expect_frame_fits(frame, made)
 }
 

@@ -430,8 +430,8 @@ fn Half.expect_miter_fits(self, frame: Frame, miter: Miter) -> Measured {
 
 fn expect_end_fits(frame: Frame, piece: Piece, end: End) -> Measured {
   model = half(frame, piece.tube, end)
-  expect (piece.miter(end) is none) == (lands_on(piece.tube)[Int(end)] is none)
-  if piece.miter(end) is some(miter) { return model.expect_miter_fits(frame, miter) }
+  expect (piece.miter.at(end) is none) == (lands_on(piece.tube)[Int(end)] is none)
+  if piece.miter.at(end) is some(miter) { return model.expect_miter_fits(frame, miter) }
 
   // A square end touches nothing on its way.
   if piece.is_mitered() {
@@ -529,7 +529,7 @@ pub fn expect_frame_fits(frame: Frame, pieces: [Piece]) {
     expect_lengths_agree(frame, piece, start, finish)
     expect_stock_is_used_well(frame, piece, start.extent, finish.extent)
 
-    setbacks = (piece.start?.setback else 0.0) + (piece.finish?.setback else 0.0)
+    setbacks = (piece.miter.start?.setback else 0.0) + (piece.miter.finish?.setback else 0.0)
     body = rod(frame, piece.tube)
     expect (F64(piece.between_base_lines) + setbacks - (body.to - body.from).length()).abs()
       <= 0.001

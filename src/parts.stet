@@ -26,6 +26,9 @@ pub fn per_end<T, E>(value_at: fn(End) -> T fails E) -> PerEnd<T> {
 }
 
 pub fn PerEnd.at(self, end: End) -> read T {
+  // Other claims call this, so a slip here would change them too.
+  claim identical(result, if end == :start { @start } else { @finish })
+
   match end {
     :start => @start
     :finish => @finish
@@ -47,6 +50,9 @@ pub table Tube    | start: Side | finish: Side | seam: Side {
 }
 
 pub fn Tube.side_of(self, end: End) -> Side {
+  // Other claims call this, so a slip here would change them too.
+  claim result == if end == :start { @start } else { @finish }
+
   match end {
     :start => @start
     :finish => @finish

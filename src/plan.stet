@@ -4,7 +4,7 @@ import ./frame { Frame, Tubing }
 import ./joint { Joint }
 import ./layout { Layout }
 import ./mm { Distance, Mm }
-import ./parts { End, Side, Tube, host_of }
+import ./parts { End, PerEnd, Side, Tube, host_of, per_end }
 import ./stock { Blank, Shape, Span, Trim, Unfit }
 import ./tracing { Miter }
 
@@ -12,8 +12,7 @@ import ./tracing { Miter }
 pub data Piece {
   tube: Tube,
   tubing: Tubing,
-  start: Miter?,
-  finish: Miter?,
+  miter: PerEnd<Miter?>,
   between_base_lines: Mm,
   trim: Trim? = none,  // It's none if the builder didn't describe the stock.
 }
@@ -50,8 +49,8 @@ spec fn is_right_cut(cut: Miter?, frame: Frame, tube: Tube, end: End) -> Bool {
 }
 
 spec fn has_right_cuts(piece: Piece, frame: Frame) -> Bool {
-  is_right_cut(piece.start, frame, piece.tube, :start)
-    and is_right_cut(piece.finish, frame, piece.tube, :finish)
+  is_right_cut(piece.miter.start, frame, piece.tube, :start)
+    and is_right_cut(piece.miter.finish, frame, piece.tube, :finish)
 }
 
 // What's left of the butt at this end, after what's sawn off and what's filed away.
@@ -92,13 +91,13 @@ spec fn is_well_trimmed(piece: Piece, min_butt: Distance) -> Bool {
   opaque
   some(trim) = piece.trim else return piece.tubing.stock is none
   piece.tubing.stock is not none
-    and is_safe(piece, min_butt, trim.off_start)
-    and trim.off_finish == off_finish(piece, trim.off_start)
-    and trim.start_butt_left == butt_left(piece, :start, trim.off_start)
-    and trim.finish_butt_left == butt_left(piece, :finish, trim.off_finish)
+    and is_safe(piece, min_butt, trim.sawn_off.start)
+    and trim.sawn_off.finish == off_finish(piece, trim.sawn_off.start)
+    and trim.butt_left.start == butt_left(piece, :start, trim.sawn_off.start)
+    and trim.butt_left.finish == butt_left(piece, :finish, trim.sawn_off.finish)
     and (every other: Span {
       if is_safe(piece, min_butt, other) {
-        shorter_butt(piece, other) <= shorter_butt(piece, trim.off_start)
+        shorter_butt(piece, other) <= shorter_butt(piece, trim.sawn_off.start)
       }
     })
 }
@@ -109,8 +108,8 @@ spec fn keeps_its_only_oval(piece: Piece) -> Bool {
   some(bought) = piece.tubing.stock else return true
   [oval] = piece.tubing.ovals else return true
   if bought.butts.is_empty() {
-    (if oval.at == piece.tube.start { piece.trim?.off_start == 0 })
-      and (if oval.at == piece.tube.finish { piece.trim?.off_finish == 0 })
+    (if oval.at == piece.tube.start { piece.trim?.sawn_off.start == 0 })
+      and (if oval.at == piece.tube.finish { piece.trim?.sawn_off.finish == 0 })
   }
 }
 
@@ -162,11 +161,10 @@ fn mitered(frame: Frame, layout: Layout, tube: Tube) -> Piece {
 
   claim if succeeds { has_right_cuts(result, frame) }
 
-  start = miter(frame, layout, tube, :start)
-  finish = miter(frame, layout, tube, :finish)
-  setbacks = (start?.setback else 0.0) + (finish?.setback else 0.0)
+  cuts = per_end(end => miter(frame, layout, tube, end))
+  setbacks = (cuts.start?.setback else 0.0) + (cuts.finish?.setback else 0.0)
   between_base_lines = mm.nearest(layout.center_line(tube).length - setbacks)
-  Piece { tube, tubing: frame.tubing(tube), start, finish, between_base_lines }
+  Piece { tube, tubing: frame.tubing(tube), miter: cuts, between_base_lines }
 }
 
 fn miter(frame: Frame, layout: Layout, tube: Tube, end: End) -> Miter? {
@@ -192,16 +190,15 @@ fn cut_from_stock(take piece: Piece, min_butt: Distance) -> Piece {
   some(bought) = piece.tubing.stock else return piece
   blank = Blank {
     length: bought.length,
-    start_butt: piece.tubing.butt_at(piece.tube.start)?.length,
-    finish_butt: piece.tubing.butt_at(piece.tube.finish)?.length,
-    is_start_oval: piece.tubing.oval_at(piece.tube.start) is not none,
-    is_finish_oval: piece.tubing.oval_at(piece.tube.finish) is not none,
+    butt: per_end(
+      end => piece.tubing.butt_at(piece.tube.side_of(end)).map(butt => Span(butt.length))
+    ),
+    is_oval: per_end(end => piece.tubing.oval_at(piece.tube.side_of(end)) is not none),
   }
 
   shape = Shape {
-    start_depth: piece.depth(:start),
-    whole_middle: piece.between_base_lines,
-    finish_depth: piece.depth(:finish),
+    depth: per_end(end => Span(piece.depth(end))),
+    between_base_lines: piece.between_base_lines,
   }
 
   trim = stock.trim(blank, shape, min_butt) catch reason {
@@ -211,22 +208,15 @@ fn cut_from_stock(take piece: Piece, min_butt: Distance) -> Piece {
   Piece { ..piece, trim }
 }
 
-pub fn Piece.miter(self, end: End) -> Miter? {
-  match end {
-    :start => @start
-    :finish => @finish
-  }
-}
+pub fn Piece.is_mitered(self) -> Bool { @miter.start is not none or @miter.finish is not none }
 
-pub fn Piece.is_mitered(self) -> Bool { @start is not none or @finish is not none }
-
-fn Piece.depth(self, end: End) -> Mm { @miter(end)?.depth else 0 }
+fn Piece.depth(self, end: End) -> Mm { @miter.at(end)?.depth else 0 }
 
 pub fn Piece.tip_to_tip(self) -> Mm { @between_base_lines + @depth(:start) + @depth(:finish) }
 
 // The distance from one cut to the other, along the line that joins their marks on this side.
 pub fn Piece.between_cuts(self, side: Side) -> Mm {
-  @between_base_lines + height_at(@start, side) + height_at(@finish, side)
+  @between_base_lines + height_at(@miter.start, side) + height_at(@miter.finish, side)
 }
 
 fn height_at(end: Miter?, side: Side) -> Mm {

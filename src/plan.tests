@@ -21,13 +21,14 @@ test "the square frame's lengths are the ones worked out by hand" {
 test "swapping two tubes in the order moves the notch from one to the other" {
   var frame = samples.square()
   usual = pieces(frame)
-  expect usual[2].tube == :seat_tube and usual[2].start?.touches == [Tube.shell]
-  expect usual[3].tube == :down_tube and usual[3].start?.touches == [Tube.shell, :seat_tube]
+  expect usual[2].tube == :seat_tube and usual[2].miter.start?.touches == [Tube.shell]
+  expect usual[3].tube == :down_tube and usual[3].miter.start?.touches == [Tube.shell, :seat_tube]
 
   frame.order.swap(2, 3)
   swapped = pieces(frame)
-  expect swapped[2].tube == :down_tube and swapped[2].start?.touches == [Tube.shell]
-  expect swapped[3].tube == :seat_tube and swapped[3].start?.touches == [Tube.shell, :down_tube]
+  expect swapped[2].tube == :down_tube and swapped[2].miter.start?.touches == [Tube.shell]
+  expect swapped[3].tube == :seat_tube
+    and swapped[3].miter.start?.touches == [Tube.shell, :down_tube]
 }
 
 fn square_with_butted_top_tube() -> Frame {
@@ -42,8 +43,10 @@ test "a butted end is traced for its thicker wall, and its butt is measured from
 
   // 14.3 - sqrt(14.3² - 13.8²) as before, but 18 - sqrt(18² - 13²).
   expect top.depth(:start) == 10.552 and top.depth(:finish) == 5.55
-  expect top.trim
-    == Trim { off_start: 16.198, off_finish: 0, start_butt_left: none, finish_butt_left: 44.45 }
+  expect top.trim == Trim {
+    sawn_off: PerEnd { start: 16.198, finish: 0 },
+    butt_left: PerEnd { start: none, finish: 44.45 },
+  }
 }
 
 test "a deeper cut at a crowded joint can leave too little of a butt" {
@@ -68,6 +71,6 @@ test "where the seatstays overlap, the second is cut to fit the first" {
   var frame = samples.road()
   rear_of(edit frame).seatstays.offset = 3
   road = pieces(frame)
-  expect road[7].finish?.touches == [Tube.seat_tube]
-  expect road[8].finish?.touches == [Tube.seat_tube, :left_seatstay]
+  expect road[7].miter.finish?.touches == [Tube.seat_tube]
+  expect road[8].miter.finish?.touches == [Tube.seat_tube, :left_seatstay]
 }

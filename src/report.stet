@@ -15,7 +15,7 @@ pub fn text(pieces: [Piece], paper: Paper) -> Text {
   on_paper = if paper > 0 { ", on {size(paper)} paper" } else { "" }
   for piece in pieces {
     for end in End.all {
-      some(miter) = piece.miter(end) else continue
+      some(miter) = piece.miter.at(end) else continue
       report.add("\nTEMPLATE for {end_name(piece, end)}{on_paper}\n{coordinates(miter.template)}")
     }
   }
@@ -39,8 +39,9 @@ spec fn states_trim(rows: [(Text, Text)], end: Side, sawn_off: Mm, butt_left: Mm
 // What the builder needs to make one tube, apart from its templates, as labels and values.
 pub fn instructions(piece: Piece) -> List<(Text, Text)> {
   claim if piece.trim is some(trim) {
-    states_trim(result, piece.tube.start, trim.off_start, trim.start_butt_left)
-      and states_trim(result, piece.tube.finish, trim.off_finish, trim.finish_butt_left)
+    every end: End {
+      states_trim(result, piece.tube.side_of(end), trim.sawn_off.at(end), trim.butt_left.at(end))
+    }
   }
 
   var rows: List<(Text, Text)> = [("length, tip to tip", "{piece.tip_to_tip()}")]
@@ -55,14 +56,16 @@ pub fn instructions(piece: Piece) -> List<(Text, Text)> {
     rows.push(("{piece.tube.side_of(end).name} end", cut(piece, end)))
   }
 
-  for side in [piece.tube.start, piece.tube.finish] {
+  for end in End.all {
+    side = piece.tube.side_of(end)
     some(oval) = piece.tubing.oval_at(side) else continue
     rows.push(("oval, {side.name}", "{size(oval.tall)} tall, {size(oval.wide)} wide"))
   }
 
   if piece.trim is some(trim) {
-    rows.append(trimming(piece.tube.start, trim.off_start, trim.start_butt_left))
-    rows.append(trimming(piece.tube.finish, trim.off_finish, trim.finish_butt_left))
+    for end in End.all {
+      rows.append(trimming(piece.tube.side_of(end), trim.sawn_off.at(end), trim.butt_left.at(end)))
+    }
   }
 
   rows
@@ -75,7 +78,7 @@ fn trimming(end: Side, sawn_off: Mm, butt_left: Mm?) -> List<(Text, Text)> {
 }
 
 fn cut(piece: Piece, end: End) -> Text {
-  some(miter) = piece.miter(end) else return "square"
+  some(miter) = piece.miter.at(end) else return "square"
   "mitered to {miter.touches.map(tube => tube.name).join(" and ")}"
 }
 

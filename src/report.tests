@@ -86,7 +86,10 @@ test "every tube and every template reads back from the report, under its own na
     expect lines[0].starts_with("{piece.tube.name}, ")
     expect lines[1..].map(line => (copy line[..26].trim(), copy line[26..])) == instructions(piece)
 
-    for (side, end) in [(piece.tube.start, piece.start), (piece.tube.finish, piece.finish)] {
+    for (side, end) in [
+      (piece.tube.start, piece.miter.start),
+      (piece.tube.finish, piece.miter.finish),
+    ] {
       some(miter) = end else continue
       rows = blocks[1 + pieces.size + templates].lines()
       expect rows[0] == "TEMPLATE for {piece.tube.name}, {side.name} end"

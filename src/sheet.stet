@@ -56,11 +56,11 @@ fn remarks(pieces: [Piece], paper: Paper) -> List<Html> {
 fn width_warning(piece: Piece, end: End) -> Html? {
   // This is README.md's number, so that a slip in widest_for_a4 doesn't change the claim too.
   claim (result is not none)
-    == (piece.miter(end) is some(cut)
+    == (piece.miter.at(end) is some(cut)
       and cut.template.points.last() is some(edge)
       and edge.around > 182)
 
-  width = try piece.miter(end)?.template.width
+  width = try piece.miter.at(end)?.template.width
   if width <= widest_for_a4 { return none }
 
   fault = "{report.end_name(piece, end)} is {width} mm wide, which is too wide for upright A4."
@@ -74,7 +74,7 @@ fn section(piece: Piece) -> Html {
   }
 
   for end in End.all {
-    some(miter) = piece.miter(end) else continue
+    some(miter) = piece.miter.at(end) else continue
     drawings.push(drawing(report.end_name(piece, end), miter.template, miter.depth))
   }
 

@@ -42,7 +42,10 @@ test "each tube's section has its whole cut list, and its own templates with eve
     }
 
     var drawings = 0
-    for (side, end) in [(piece.tube.start, piece.start), (piece.tube.finish, piece.finish)] {
+    for (side, end) in [
+      (piece.tube.start, piece.miter.start),
+      (piece.tube.finish, piece.miter.finish),
+    ] {
       some(miter) = end else continue
       drawings += 1
       svg = blocks[drawings]
