@@ -53,6 +53,12 @@ spec fn has_right_cuts(piece: Piece, frame: Frame) -> Bool {
     and is_right_cut(piece.miter.finish, frame, piece.tube, :finish)
 }
 
+// The rules on butts are stated twice, on purpose. stock.stet's butt_left, shorter_butt and
+// is_sound judge `trim` by the Blank and the Shape that it's given. The ones here judge a Piece by
+// the tubing that the builder entered, so they also catch a slip in making that Blank or Shape,
+// such as a butt at the wrong end. is_safe is the same rule as is_sound, but goes by what's left at
+// each end, and not by positions along the stock.
+
 // What's left of the butt at this end, after what's sawn off and what's filed away.
 spec fn butt_left(piece: Piece, end: End, sawn_off: Mm) -> Mm? {
   some(butt) = piece.tubing.butt_at(piece.tube.side_of(end)) else return none

@@ -27,6 +27,9 @@ pub type Unfit =
   | too_little_butt(End, left: Mm)  // It's negative if the cut goes past the butt.
   | butt_too_long(End)  // It runs into the cut at the other end, which was traced for a thin wall.
 
+// The next three functions state the rules on butts for a Blank and a Shape. plan.stet states them
+// again for a Piece, and says why.
+
 // Whether the tube is sound if its tip is `off_start` from the start of the stock. The positions
 // here are all measured from there.
 pub spec fn is_sound(blank: Blank, shape: Shape, min_butt: Span, off_start: Mm) -> Bool {
@@ -100,27 +103,42 @@ pub fn trim(blank: Blank, shape: Shape, min_butt: Span) -> Trim {
   spare = blank.length - needed
   if spare < 0 { fail Unfit.too_short(needed) }
 
-  // What would be left of each butt if nothing were sawn off its end.
-  most = per_end(end => blank.butt.at(end).map(butt => butt - shape.depth.at(end)))
-  ideal: Mm = match (most.start, most.finish) {
+  sawn_off = share_spare(blank, shape, spare)
+  trimmed = Trim { sawn_off, butt_left: measure_butts(blank, shape, sawn_off) }
+  check_butts(trimmed, shape, min_butt)
+  trimmed
+}
+
+// Chooses how much of the spare length to saw off each end.
+fn share_spare(blank: Blank, shape: Shape, spare: Mm) -> PerEnd<Mm> {
+  unsawn = measure_butts(blank, shape, PerEnd { start: 0, finish: 0 })
+  ideal: Mm = match (unsawn.start, unsawn.finish) {
     (some(start), some(finish)) => (start - finish + spare).div(2, :floor)
+    // A single butt loses only what would reach past the far base line.
     (some(start), none) => start - shape.between_base_lines
     (none, some(finish)) => spare - (finish - shape.between_base_lines)
     (none, none) => if blank.is_oval.finish and not blank.is_oval.start { spare } else { 0 }
   }
 
   off_start = ideal.clamp(0, spare)
-  sawn_off = PerEnd { start: off_start, finish: spare - off_start }
-  remaining = per_end(end => most.at(end).map(butt => butt - sawn_off.at(end)))
+  PerEnd { start: off_start, finish: spare - off_start }
+}
+
+// Returns how much of each butt is left beyond its cut.
+fn measure_butts(blank: Blank, shape: Shape, sawn_off: PerEnd<Mm>) -> PerEnd<Mm?> {
+  per_end(end => blank.butt.at(end).map(butt => butt - sawn_off.at(end) - shape.depth.at(end)))
+}
+
+// A butt that's too short is reported ahead of one that's too long, and the start's ahead of the
+// finish's.
+fn check_butts(trimmed: Trim, shape: Shape, min_butt: Span) {
   for end in End.all {
-    if remaining.at(end) is some(left) and left < min_butt { fail Unfit.too_little_butt(end, left) }
+    some(left) = trimmed.butt_left.at(end) else continue
+    if left < min_butt { fail Unfit.too_little_butt(end, left) }
   }
 
   for end in End.all {
-    if remaining.at(end) is some(left) and left > shape.between_base_lines {
-      fail Unfit.butt_too_long(end)
-    }
+    some(left) = trimmed.butt_left.at(end) else continue
+    if left > shape.between_base_lines { fail Unfit.butt_too_long(end) }
   }
-
-  Trim { sawn_off, butt_left: remaining }
 }
